@@ -1,0 +1,26 @@
+# Notes
+
+## Open questions about the spec
+- **What is a season?** Taken as one year, in which a sample is sown, flowers and is harvested. Crops
+  that stay in the ground for longer, and second sowings in one year, aren't planned.
+- **What is a sample's threshold?** Taken as a germination percentage. A sample also counts as below
+  it once its spare seed is too little to grow the plants that its species needs, since waiting
+  longer loses diversity for good.
+- **What if allowing for poor germination would need the reserve?** The reserve wins. All the spare
+  seed is sown, and the planting is marked as short. If not even one plant is expected, nothing is
+  sown, and the sample is listed for the curator.
+- **Is one cage enough for two neighbors?** Taken as yes. But an insect cage doesn't stop pollen on
+  the wind, so no cage counts if either species is wind-pollinated. That's stricter than the spec.
+- **How fast does seed age?** The spec gives no model. The curator gives a usual rate for each
+  species, and a sample's own tests can make its estimate faster than that, but never slower.
+- **Does a sample that's already too late keep its place?** Taken as yes, since it's the most urgent,
+  even when that makes the next one late too.
+
+## Rules that must always hold
+1. Samples that can cross never flower together within their isolation distance, unless caged.
+2. My reserve is never sown.
+3. Enough seed is sown to allow for poor germination, or I'm told that the planting is short.
+4. A sample is never postponed in favor of a less urgent one that needs the same plot, cage or
+   distance.
+5. No plot or cage is booked twice in a season, or given a planting that's too big for it.
+6. No sample is overlooked: each is sown in time, isn't due yet, or is listed as too late or untested.
