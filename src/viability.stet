@@ -1,0 +1,114 @@
+// Estimates how a sample's germination falls over time.
+//
+// This is Ellis and Roberts's model: seeds' lifespans are normally distributed, so germination
+// falls in a straight line when it's measured in probits (standard deviations above 50%).
+import math { tau }
+import time { Date }
+import ./sowing { Germination }
+
+// The years in which stored seed loses one probit, such as from 84% to 50%.
+pub type Sigma = F64 where 0.1 <= it <= 1000.0
+
+pub data GerminationTest { date: Date, tested: Int, germinated: Int }
+  where 0 <= germinated <= tested and tested > 0
+
+// A straight line that starts from a sample's latest test. `yearly_loss` is in probits.
+pub type Forecast { tested_on: Date, probit: F64, yearly_loss: F64 }
+
+const days_per_year = 365.25
+
+// How much the species' usual rate counts against a sample's own trend. It's one over the variance
+// of that rate among samples, which is taken to differ by about 0.14 probits a year. So two tests a
+// few weeks apart hardly move the estimate, and two that are ten years apart decide it.
+const usual_rate_weight = 50.0
+
+// Returns none if the sample has never been tested. The tests can be in any order.
+pub fn forecast(tests: [GerminationTest], sigma: Sigma) -> Forecast? {
+  history = pooled_by_date(tests)
+  latest = try history.last()
+
+  // A rise is dormancy wearing off, or chance, and would hide the decline that follows it.
+  peak = try history.find_max_by(each => each.share())
+
+  Forecast {
+    tested_on: latest.date,
+    probit: if latest.germinated == 0 { -F64.infinity() } else { to_probit(latest.share()) },
+    yearly_loss: max(1.0 / sigma, fitted_loss(history[peak..], 1.0 / sigma)),
+  }
+}
+
+// Returns the germination that's expected this many days after `start`.
+pub fn Forecast.germination(self, start: Date, days: Int) -> Germination {
+  years = F64(time.days_between(@tested_on, start) + days) / days_per_year
+  share = from_probit(@probit - @yearly_loss * years)
+  (share * 10_000.0).round().to_int(0, 10_000) else panic("a share is from 0 to 1")
+}
+
+// Returns how many days after `start` germination is first below `limit`, or 0 if it already is.
+pub fn Forecast.days_until_below(self, start: Date, limit: Germination) -> Int {
+  require limit > 0
+
+  var low = 0, high = 1
+  while @germination(start, high) >= limit { high *= 2 }
+  while low < high {
+    middle = low + (high - low) / 2
+    if @germination(start, middle) < limit { high = middle } else { low = middle + 1 }
+  }
+
+  low
+}
+
+// Tests on one date are replicates, so they count as one larger test. The oldest comes first.
+fn pooled_by_date(tests: [GerminationTest]) -> List<GerminationTest> {
+  var pooled = List<GerminationTest>()
+  for replicates in tests.sorted_by(each => each.date).chunks_by(each => each.date) {
+    pooled.push(GerminationTest {
+      date: replicates[0].date,
+      tested: replicates.sum(each => each.tested),
+      germinated: replicates.sum(each => each.germinated),
+    })
+  }
+
+  pooled
+}
+
+// All or none would be an infinite probit, so those results are moved in by half a seed.
+fn GerminationTest.share(self) -> F64 {
+  min(max(F64(@germinated), 0.5), F64(@tested) - 0.5) / F64(@tested)
+}
+
+data Point { year: F64, probit: F64, weight: F64 }
+
+// The weight is one over the probit's variance, so small tests and results near 100% count less.
+fn GerminationTest.point(self) -> Point {
+  share = @share()
+  probit = to_probit(share)
+  density_squared = (-probit * probit).exp() / tau
+  Point {
+    year: F64(@date.day_number()) / days_per_year,
+    probit,
+    weight: F64(@tested) * density_squared / (share * (1.0 - share)),
+  }
+}
+
+// Fits a line by weighted least squares, and pulls its slope toward the usual one.
+fn fitted_loss(history: [GerminationTest], usual_loss: F64) -> F64 {
+  points = history.map(each => each.point())
+  mean_year = points.sum(point => point.weight * point.year) / points.sum(point => point.weight)
+  spread = points.sum(point => point.weight * (point.year - mean_year).powi(2))
+  fall = points.sum(point => point.weight * (mean_year - point.year) * point.probit)
+  (fall + usual_rate_weight * usual_loss) / (spread + usual_rate_weight)
+}
+
+fn from_probit(probit: F64) -> F64 { (-probit / 2.0.sqrt()).erfc() / 2.0 }
+
+// Inverts `from_probit` by bisection.
+fn to_probit(share: F64) -> F64 {
+  var low = -8.0, high = 8.0
+  for _ in 0..40 {
+    middle = (low + high) / 2.0
+    if from_probit(middle) < share { low = middle } else { high = middle }
+  }
+
+  high
+}
