@@ -1,0 +1,67 @@
+// The plots and cages that can be used in every season.
+
+// Lengths are exact to the centimeter. Their limit leaves room for map grid coordinates.
+pub type Meters = Decimal(2)
+pub type Coordinate = Meters where -10_000_000 <= it <= 10_000_000
+pub type Distance = Meters where 0 <= it <= 10_000_000
+pub type Side = Meters where 0 < it <= 10_000_000
+pub type SquareMeters = Decimal(4)
+pub type Area = SquareMeters where it > 0
+
+// A rectangle that reaches from (x, y) to (x + width, y + length).
+pub data Plot { name: Text, x: Coordinate, y: Coordinate, width: Side, length: Side }
+
+pub data Cage { name: Text, area: Area }
+
+// The planner tries plots and cages in the order of these lists.
+pub data Field { plots: List<Plot>, cages: List<Cage> }
+
+// Puts the smallest first, so that a small planting leaves the large plots and cages for others.
+pub fn Field.new(plots: [Plot], cages: [Cage]) -> Field {
+  Field { plots: plots.sorted_by(plot => plot.area()), cages: cages.sorted_by(cage => cage.area) }
+}
+
+pub fn Plot.area(self) -> SquareMeters { SquareMeters.units(@width.units * @length.units) }
+
+// Plots that only share an edge don't overlap.
+pub fn Plot.overlaps(self, other: Plot) -> Bool {
+  @x < other.x + other.width
+    and other.x < @x + @width
+    and @y < other.y + other.length
+    and other.y < @y + @length
+}
+
+// Says whether the plots' nearest edges are less than `distance` apart.
+pub fn Plot.is_within(self, distance: Distance, other: Plot) -> Bool {
+  across = gap(@x, @width, other.x, other.width)
+  along = gap(@y, @length, other.y, other.length)
+  across * across + along * along < distance.units * distance.units
+}
+
+// Returns the centimeters between two spans on one axis.
+fn gap(start: Coordinate, size: Side, other_start: Coordinate, other_size: Side) -> Int {
+  max(0, max(other_start - (start + size), start - (other_start + other_size)).units)
+}
+
+// A place where a plant could stand, in centimeters.
+pub data Point { x: Int, y: Int }
+
+pub spec fn is_on(point: Point, plot: Plot) -> Bool {
+  0 <= point.x - plot.x.units <= plot.width.units
+    and 0 <= point.y - plot.y.units <= plot.length.units
+}
+
+// If two plots aren't within a distance, then nor are any two plants on them.
+pub proof fn plants_are_apart(a: Plot, on_a: Point, b: Plot, on_b: Point, distance: Distance) {
+  require is_on(on_a, a), is_on(on_b, b), not a.is_within(distance, b)
+  claim (on_a.x - on_b.x) * (on_a.x - on_b.x) + (on_a.y - on_b.y) * (on_a.y - on_b.y)
+    >= distance.units * distance.units
+
+  square_is_larger(gap(a.x, a.width, b.x, b.width), on_a.x - on_b.x)
+  square_is_larger(gap(a.y, a.length, b.y, b.length), on_a.y - on_b.y)
+}
+
+proof fn square_is_larger(small: Int, large: Int) {
+  require 0 <= small <= large or 0 <= small <= -large
+  claim small * small <= large * large
+}

@@ -1,0 +1,74 @@
+// The rules for what may be grown where, and beside what, in one season.
+import ./field { Area, Cage, Distance, Plot }
+
+// A day of the season, whose first is 1. No season is shorter, so seasons never flower together.
+pub type Day = Int where 1 <= it <= 365
+
+// Both days are included.
+pub data Flowering { first: Day, last: Day } where first <= last
+
+pub type Pollinator = insects | wind
+
+// All that decides where a sample can grow. `species` and `crosses_with` are species' numbers.
+pub data Crop {
+  species: Size,
+  crosses_with: List<Size>,
+  pollinator: Pollinator,
+  isolation: Distance,
+  flowering: Flowering,
+  area: Area,
+}
+
+pub data Spot { plot: Plot, cage: Cage? }
+
+// `rank` is the sample's place in the order of urgency, where 0 is the most urgent.
+pub data Planting { rank: Size, crop: Crop, spot: Spot }
+
+// It's enough for one of two species to name the other.
+pub fn Crop.can_cross(self, other: Crop) -> Bool {
+  @species == other.species or @crosses_with.has(other.species) or other.crosses_with.has(@species)
+}
+
+// Rivals would cross-pollinate unless a distance or a cage kept them apart.
+pub fn Crop.is_rival(self, other: Crop) -> Bool {
+  @flowering.first <= other.flowering.last
+    and other.flowering.first <= @flowering.last
+    and @can_cross(other)
+}
+
+// Says whether a crop on this plot, with or without a cage, is safe from a rival.
+pub fn Crop.is_isolated(self, plot: Plot, is_caged: Bool, rival: Planting) -> Bool {
+  cages_work = @pollinator is :insects and rival.crop.pollinator is :insects
+  if cages_work and (is_caged or rival.spot.cage is not none) { return true }
+  not plot.is_within(max(@isolation, rival.crop.isolation), rival.spot.plot)
+}
+
+pub spec fn is_large_enough(plot: Plot, cage: Cage?, crop: Crop) -> Bool {
+  crop.area <= plot.area() and (if cage is some(used) { crop.area <= used.area } else { true })
+}
+
+// Says whether `other` stops a crop from growing on this plot, in this cage or in the open.
+pub spec fn is_in_the_way(other: Planting, crop: Crop, plot: Plot, cage: Cage?) -> Bool {
+  other.spot.plot.name == plot.name
+    or (cage is some(mine) and other.spot.cage is some(theirs) and mine.name == theirs.name)
+    or (crop.is_rival(other.crop) and not crop.is_isolated(plot, cage is not none, other))
+}
+
+pub spec fn can_grow_together(a: Planting, b: Planting) -> Bool {
+  not is_in_the_way(a, b.crop, b.spot.plot, b.spot.cage)
+}
+
+// The rules above rule out the harm, in the curator's terms: on a day when two samples that can
+// cross are both in flower, an insect cage is between them, or each is beyond the other's distance.
+pub proof fn no_pollen_is_shared(a: Planting, b: Planting, day: Int) {
+  require can_grow_together(a, b) or can_grow_together(b, a)
+  require a.crop.species == b.crop.species or a.crop.crosses_with.has(b.crop.species)
+  require a.crop.flowering.first <= day <= a.crop.flowering.last
+  require b.crop.flowering.first <= day <= b.crop.flowering.last
+  claim if a.spot.plot.is_within(a.crop.isolation, b.spot.plot)
+      or a.spot.plot.is_within(b.crop.isolation, b.spot.plot) {
+    (a.spot.cage is not none or b.spot.cage is not none)
+      and a.crop.pollinator is not :wind
+      and b.crop.pollinator is not :wind
+  }
+}
