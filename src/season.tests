@@ -1,0 +1,37 @@
+import ./fixtures { cage_of, onion, plot_at }
+import ./planting { Flowering }
+
+const bean = Crop { ..onion, species: 1, isolation: 0 }
+
+// Fills a season with these crops, most urgent first, and says where each one went.
+fn layout(plots: [Plot], cages: [Cage], crops: [Crop]) -> Text {
+  candidates = List.filled_by(crops.size, rank => Candidate { rank, crop: crops[rank] })
+  fill(Field(plots, cages), candidates).map(describe).join(" ")
+}
+
+fn describe(each: Planting) -> Text {
+  cage = if each.spot.cage is some(used) { "+{used.name}" } else { "" }
+  "{each.rank}:{each.spot.plot.name}{cage}"
+}
+
+test "rivals are kept apart by distance first, and then by cages" {
+  plots = [plot_at(0), plot_at(20), plot_at(40), plot_at(200)]
+  expect layout(plots, [cage_of(20)], [onion, onion, onion, onion]) == "0:x0 1:x200 2:x20+cage20"
+}
+
+test "samples that flower at different times can be neighbors" {
+  later = Crop { ..onion, flowering: Flowering { first: 91, last: 120 } }
+  expect layout([plot_at(0), plot_at(20)], [], [onion, later]) == "0:x0 1:x20"
+}
+
+test "the last plot goes to the most urgent sample that can use it" {
+  expect layout([plot_at(0), plot_at(20)], [], [onion, onion, bean, bean]) == "0:x0 2:x20"
+}
+
+test "a planting takes the smallest plot and cage that it fits" {
+  plots = [plot_at(0, 9), plot_at(20, 1.99), plot_at(40, 2), plot_at(60, 3)]
+  cages = [cage_of(90), cage_of(19), cage_of(30)]
+  expect layout(plots, cages, [onion, onion]) == "0:x40 1:x60+cage30"
+}
+
+test "an empty field grows nothing" { expect layout([], [cage_of(20)], [onion]) == "" }
