@@ -48,13 +48,13 @@ pub spec fn is_large_enough(plot: Plot, cage: Cage?, crop: Crop) -> Bool {
 }
 
 // Says whether `other` stops a crop from growing on this plot, in this cage or in the open.
-pub spec fn is_in_the_way(other: Planting, crop: Crop, plot: Plot, cage: Cage?) -> Bool {
+pub fn is_in_the_way(other: Planting, crop: Crop, plot: Plot, cage: Cage?) -> Bool {
   other.spot.plot.name == plot.name
     or (cage is some(mine) and other.spot.cage is some(theirs) and mine.name == theirs.name)
     or (crop.is_rival(other.crop) and not crop.is_isolated(plot, cage is not none, other))
 }
 
-pub spec fn can_grow_together(a: Planting, b: Planting) -> Bool {
+pub fn can_grow_together(a: Planting, b: Planting) -> Bool {
   not is_in_the_way(a, b.crop, b.spot.plot, b.spot.cage)
 }
 

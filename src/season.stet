@@ -58,6 +58,10 @@ pub fn fill(field: Field, candidates: [Candidate]) -> List<Planting> {
   }
 
   var plantings = List<Planting>(), vacant = vacancies(field, [])
+
+  // Once a sample is turned away, the more urgent ones stay where they are. Moving one later could
+  // open up the very spot that it lacked, and hand that to a less urgent sample.
+  var settled_before = 0
   for at, candidate in candidates {
     invariant is_sound(field, plantings) and is_left_over(vacant, field, plantings)
     invariant every each in plantings {
@@ -66,15 +70,104 @@ pub fn fill(field: Field, candidates: [Candidate]) -> List<Planting> {
 
     invariant every i in 0..at {
       (any each in plantings { each.rank == candidates[i].rank })
-        or is_crowded_out(field, plantings, candidates[i].rank, candidates[i].crop)
+        or (candidates[i].rank <= settled_before
+          and is_crowded_out(field, plantings, candidates[i].rank, candidates[i].crop))
     }
 
-    spot = find_spot(vacant, plantings, candidate.crop) else continue
-    plantings.push(Planting { rank: candidate.rank, crop: candidate.crop, spot })
+    invariant every i in at..candidates.size { settled_before <= candidates[i].rank }
+
+    if free_spots(vacant, plantings, candidate.crop).first() is some(spot) {
+      plantings.push(candidate.planted_at(spot))
+    } else if not vacant.plots.is_empty()
+        and with_one_moved(field, plantings, settled_before, candidate) is some(rearranged) {
+      plantings = rearranged
+    } else {
+      settled_before = candidate.rank
+      continue
+    }
+
     vacant = vacancies(field, plantings)
   }
 
   plantings
+}
+
+fn Candidate.planted_at(self, spot: Spot) -> Planting {
+  Planting { rank: @rank, crop: @crop, spot }
+}
+
+// Fits a candidate in by giving one planting another plot or cage in the same season.
+fn with_one_moved(
+  field: Field,
+  plantings: [Planting],
+  settled_before: Int,
+  candidate: Candidate,
+) -> List<Planting>? {
+  proved require is_sound(field, plantings)
+  claim if result is some(rearranged) {
+    is_sound(field, rearranged)
+      and rearranged.size == plantings.size + 1
+      and rearranged[plantings.size].rank == candidate.rank
+      and rearranged[plantings.size].crop == candidate.crop
+      and every i, each in plantings {
+        rearranged[i].rank == each.rank
+          and rearranged[i].crop == each.crop
+          and (each.rank >= settled_before or rearranged[i] == each)
+      }
+  }
+
+  for at, mover in reverse plantings {
+    if mover.rank < settled_before { break }
+
+    others = plantings[..at] + plantings[at + 1..]
+    (moved, added) = find_pair(field, others, mover, candidate) else continue
+    var rearranged = copy plantings
+    rearranged[at] = moved
+    rearranged.push(added)
+    return rearranged
+  }
+
+  none
+}
+
+// Finds spots for both the mover and the candidate, among the other plantings.
+fn find_pair(
+  field: Field,
+  others: [Planting],
+  mover: Planting,
+  candidate: Candidate,
+) -> (Planting, Planting)? {
+  claim if result is some((moved, added)) {
+    moved.rank == mover.rank
+      and moved.crop == mover.crop
+      and added.rank == candidate.rank
+      and added.crop == candidate.crop
+      and can_join(field, others, moved)
+      and can_join(field, others, added)
+      and can_grow_together(added, moved)
+      and can_grow_together(moved, added)
+  }
+
+  vacant = vacancies(field, others)
+  candidate_spots = free_spots(vacant, others, candidate.crop)
+  if candidate_spots.is_empty() { return none }
+
+  mover_spots = free_spots(vacant, others, mover.crop)
+  for candidate_spot in candidate_spots {
+    added = candidate.planted_at(candidate_spot)
+    spot = mover_spots.first_where(
+      spot => not is_in_the_way(added, mover.crop, spot.plot, spot.cage)
+    ) else continue
+    return (Planting { ..mover, spot }, added)
+  }
+
+  none
+}
+
+spec fn can_join(field: Field, plantings: [Planting], added: Planting) -> Bool {
+  is_usable(field, added.spot, added.crop) and every other in plantings {
+    can_grow_together(other, added) and can_grow_together(added, other)
+  }
 }
 
 // `vacant` is the part of the field that the plantings don't use.
@@ -117,13 +210,13 @@ fn vacancies(field: Field, plantings: [Planting]) -> Field {
   }
 }
 
-// Cages are scarce, so a crop only gets one if it can't be grown in the open.
-fn find_spot(vacant: Field, plantings: [Planting], crop: Crop) -> Spot? {
-  claim if result is some(spot) {
+// Returns the spots where a crop could grow, best first. Cages are scarce, so the open ones lead.
+fn free_spots(vacant: Field, plantings: [Planting], crop: Crop) -> List<Spot> {
+  claim every spot in result {
     is_usable(vacant, spot, crop) and is_safe(plantings, crop, spot.plot, spot.cage is not none)
   }
 
-  claim if result is none {
+  claim if result.is_empty() {
     every plot in vacant.plots {
       not is_safe(plantings, crop, plot, false) and every cage in vacant.cages {
         cage.area < crop.area or not is_safe(plantings, crop, plot, true)
@@ -132,14 +225,21 @@ fn find_spot(vacant: Field, plantings: [Planting], crop: Crop) -> Spot? {
   }
 
   rivals = plantings.filter(other => crop.is_rival(other.crop))
-  if find_plot(vacant.plots, rivals, crop, false) is some(plot) { return Spot { plot, cage: none } }
+  var spots = safe_spots(vacant.plots, none, rivals, crop)
 
-  cage = try vacant.cages.first_where(cage => crop.area <= cage.area)
-  Spot { plot: try find_plot(vacant.plots, rivals, crop, true), cage }
+  // Two cages are enough to choose from, since at most two crops are placed at once.
+  for cage in vacant.cages.filter(cage => crop.area <= cage.area).first_items(2) {
+    spots.append(safe_spots(vacant.plots, cage, rivals, crop))
+  }
+
+  spots
 }
 
-fn find_plot(plots: [Plot], rivals: [Planting], crop: Crop, is_caged: Bool) -> read Plot? {
-  plots.first_where(plot => {
-    crop.area <= plot.area() and rivals.all(rival => crop.is_isolated(plot, is_caged, rival))
+fn safe_spots(plots: [Plot], cage: Cage?, rivals: [Planting], crop: Crop) -> List<Spot> {
+  safe = plots.filter(plot => {
+    crop.area <= plot.area()
+      and rivals.all(rival => crop.is_isolated(plot, cage is not none, rival))
   })
+
+  safe.map(plot => Spot { plot, cage })
 }

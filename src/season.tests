@@ -35,3 +35,19 @@ test "a planting takes the smallest plot and cage that it fits" {
 }
 
 test "an empty field grows nothing" { expect layout([], [cage_of(20)], [onion]) == "" }
+
+test "a planting moves over, rather than leave the next plot to a less urgent sample" {
+  plots = [plot_at(60), plot_at(0), plot_at(120)]
+  expect layout(plots, [], [onion, onion, bean, bean]) == "0:x120 1:x0 2:x60"
+}
+
+test "a small planting takes the cage that its rival is too large for" {
+  plots = [plot_at(0), plot_at(20)]
+  expect layout(plots, [cage_of(20)], [onion, Crop { ..onion, area: 50 }]) == "0:x20+cage20 1:x0"
+}
+
+test "nothing moves for a less urgent sample once a more urgent one was turned away" {
+  plots = [plot_at(60), plot_at(0), plot_at(120)]
+  wide_ranging = Crop { ..bean, species: 2, crosses_with: [0, 1], isolation: 500 }
+  expect layout(plots, [], [onion, wide_ranging, onion]) == "0:x60"
+}
