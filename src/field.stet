@@ -21,6 +21,8 @@ pub fn Field.new(plots: [Plot], cages: [Cage]) -> Field {
   Field { plots: plots.sorted_by(plot => plot.area()), cages: cages.sorted_by(cage => cage.area) }
 }
 
+pub fn Field.has_plot_of(self, area: Area) -> Bool { @plots.any(plot => area <= plot.area()) }
+
 pub fn Plot.area(self) -> SquareMeters { SquareMeters.units(@width.units * @length.units) }
 
 // Plots that only share an edge don't overlap.

@@ -1,0 +1,117 @@
+import ./field { Cage, Plot }
+import ./fixtures { onion, plot_at }
+import ./planting { Flowering, Pollinator }
+
+fn ranks_by_season(plots: [Plot], requests: [Request]) -> Text {
+  seasons = schedule(Field(plots, []), requests, 3)
+  "{seasons.map(plantings => plantings.map(each => each.rank))}"
+}
+
+const request = Request { crop: onion, sowable_seasons: 3 }
+
+test "rivals take turns, most urgent first, and each is sown once" {
+  plots = [plot_at(0), plot_at(20)]
+  expect ranks_by_season(plots, [request, request]) == "[[0], [1], []]"
+  expect ranks_by_season(plots, [request, request, request, request]) == "[[0], [1], [2]]"
+}
+
+test "a sample whose seed has given out doesn't hold up the next" {
+  dying = Request { ..request, sowable_seasons: 1 }
+  expect ranks_by_season([plot_at(0)], [request, dying, request]) == "[[0], [2], []]"
+}
+
+test "a sample that fits no plot doesn't stop others from moving over" {
+  huge = Request { ..request, crop: Crop { ..onion, area: 1000 } }
+  plots = [plot_at(60), plot_at(0), plot_at(120)]
+  expect ranks_by_season(plots, [request, huge, request]) == "[[0, 2], [], []]"
+}
+
+// The model below works in whole meters, on small fields where samples often compete.
+type Few = Int where 0 <= it <= 3
+
+data Drawn {
+  species: Few,
+  crosses_with: Few,
+  pollinator: Pollinator,
+  isolation: Few,
+  first_day: Few,
+  more_days: Few,
+  size: Few,
+  sowable_seasons: Few,
+}
+
+fn Drawn.request(self) -> Request {
+  crop = Crop {
+    species: @species,
+    crosses_with: [@crosses_with],
+    pollinator: @pollinator,
+    isolation: field.Meters.units(@isolation * 1500),
+    flowering: Flowering { first: 1 + @first_day, last: 1 + @first_day + @more_days },
+    area: field.SquareMeters.units((1 + @size) * 100_000),
+  }
+
+  Request { crop, sowable_seasons: @sowable_seasons }
+}
+
+// Plots are 10 m wide and stand in a row, so the gap between two is a subtraction.
+fn model_conflict(a: Planting, b: Planting) -> Bool {
+  related = a.crop.species == b.crop.species
+    or a.crop.crosses_with[0] == b.crop.species
+    or b.crop.crosses_with[0] == a.crop.species
+  together = [1, 2, 3, 4, 5, 6, 7].any(day => {
+    [a, b].all(each => each.crop.flowering.first <= day <= each.crop.flowering.last)
+  })
+
+  near = [a, b].any(each => (a.spot.plot.x - b.spot.plot.x).abs() - 10 < each.crop.isolation)
+  caged = [a, b].any(each => each.spot.cage is not none)
+    and [a, b].all(each => each.crop.pollinator is :insects)
+
+  a.spot.plot == b.spot.plot
+    or (a.spot.cage is not none and a.spot.cage == b.spot.cage)
+    or (related and together and near and not caged)
+}
+
+// Returns every way to plant a crop that conflicts with none of the others.
+fn model_choices(ground: Field, others: [Planting], rank: Size, crop: Crop) -> List<Planting> {
+  var cages: List<Cage?> = [none], choices = List<Planting>()
+  for cage in ground.cages.filter(cage => cage.area >= crop.area) { cages.push(cage) }
+  for plot in ground.plots.filter(plot => plot.length.units * 1000 >= crop.area.units) {
+    for cage in cages {
+      choices.push(Planting { rank, crop, spot: planting.Spot { plot, cage } })
+    }
+  }
+
+  choices.filter(choice => not others.any(other => model_conflict(choice, other)))
+}
+
+test "by a plain model, every planting is safe and no sample waits that had a spot" (
+  plot_sizes: List<Few>,
+  cage_sizes: List<Few>,
+  drawn: List<Drawn>,
+) {
+  plots = List.filled_by(min(plot_sizes.size, 6), i => {
+    plot_at(field.Meters.units(i * 2500), field.Meters.units((1 + plot_sizes[i]) * 100))
+  })
+
+  cages = List.filled_by(min(cage_sizes.size, 3), i => {
+    Cage { name: "cage{i}", area: field.SquareMeters.units((1 + cage_sizes[i]) * 100_000) }
+  })
+
+  ground = Field(plots, cages)
+  requests = drawn.map(each => each.request())
+
+  var sown = Set<Int>()
+  for at, plantings in schedule(ground, requests, 3) {
+    for each in plantings {
+      others = plantings.filter(other => other.rank != each.rank)
+      expect model_choices(ground, others, each.rank, requests[each.rank].crop).has(each)
+      expect at < requests[each.rank].sowable_seasons and sown.add(each.rank)
+    }
+
+    for rank, left in requests {
+      if sown.has(rank) or at >= left.sowable_seasons { continue }
+      more_urgent = plantings.filter(other => other.rank < rank)
+      expect model_choices(ground, more_urgent, rank, left.crop).is_empty()
+    }
+  }
+}
