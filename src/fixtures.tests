@@ -1,6 +1,11 @@
 // Values that several modules' tests start from.
+import time { Date }
+import ./bank { Sample }
+import ./calendar { Calendar }
 import ./field { Area, Cage, Coordinate, Plot, Side }
 import ./planting { Crop, Flowering }
+import ./sowing { SeedCount, Stand, Stock }
+import ./viability { GerminationTest }
 
 pub const onion = Crop {
   species: 0,
@@ -17,3 +22,21 @@ pub fn plot_at(x: Coordinate, length: Side = 10) -> Plot {
 }
 
 pub fn cage_of(area: Area) -> Cage { Cage { name: "cage{area.to_int(:down)}", area } }
+
+pub const start = Date { year: 2027, month: 3, day: 1 }
+
+pub fn three_seasons() -> Calendar { Calendar.of(start, 3) else panic("those are dates") }
+
+// Returns an onion sample of which this many seeds in 100 germinated on the plan's first day.
+pub fn sample_of(name: Str, germinated: Int, spare: SeedCount = 5000) -> Sample {
+  Sample {
+    name,
+    species: "onion",
+    stock: Stock { seeds: 500 + spare, reserve: 500 },
+    threshold: 85,
+    sigma: 10.0,
+    tests: [GerminationTest { date: start, tested: 100, germinated }],
+    stand: Stand { plants: 100, survival: 80 },
+    crop: onion,
+  }
+}
