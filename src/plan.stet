@@ -1,0 +1,185 @@
+// Puts a bank's samples in order of urgency, schedules them, and says what becomes of each.
+import ./bank { Bank, Sample }
+import ./calendar { Calendar }
+import ./field { Field }
+import ./outlook { Outlook }
+import ./planting { Crop, Planting, can_grow_together }
+import ./schedule { Request, is_allowed, is_fair, is_planted }
+import ./sowing { Sowing, is_right_sowing }
+import ./season { is_crowded_out, is_usable }
+
+// `entries` are most urgent first, so a planting's rank is its sample's place among them.
+pub data Plan { calendar: Calendar, entries: List<Entry>, untested: List<Sample> }
+
+pub data Entry { outlook: Outlook, fate: Fate }
+
+pub type Fate = sown(Booking) | unsown(Obstacle) | not_due
+
+pub data Booking { season: Size, planting: Planting, sowing: Sowing }
+
+pub type Obstacle = no_spare_seed | too_weak | no_plot | no_room
+
+// A booking is for its own sample's needs, and sows the right amount of its seed.
+spec fn is_well_booked(field: Field, entry: Entry) -> Bool {
+  :sown(booking) = entry.fate else return true
+  sample = entry.outlook.sample
+  booking.planting.crop == sample.crop
+    and is_usable(field, booking.planting.spot, sample.crop)
+    and is_right_sowing(booking.sowing, sample.stock, sample.stand)
+}
+
+spec fn are_apart(a: Entry, b: Entry) -> Bool {
+  :sown(first) = a.fate else return true
+  :sown(second) = b.fate else return true
+  first.season != second.season or can_grow_together(first.planting, second.planting)
+}
+
+// A sample that could be sown in this season, and hasn't been by its end, has no spot in it.
+spec fn waits_fairly(field: Field, entries: [Entry], rank: Int, at: Int) -> Bool {
+  entry = entries.get(rank) else return false
+  at >= entry.outlook.sowings.size
+    or (entry.fate is :sown(booking) and booking.season <= at)
+    or is_crowded_out(field, plantings_in(entries, at), rank, entry.outlook.sample.crop)
+}
+
+spec fn plantings_in(entries: [Entry], at: Int) -> [Planting] {
+  entries.filter_map(entry => planting_in(entry, at))
+}
+
+spec fn planting_in(entry: Entry, at: Int) -> Planting? {
+  if entry.fate is :sown(booking) and booking.season == at { booking.planting } else { none }
+}
+
+spec fn keeps_the_rules(field: Field, entries: [Entry], season_count: Int) -> Bool {
+  (every entry in entries { is_well_booked(field, entry) })
+    and (every rank, entry in entries {
+      if entry.fate is :sown(booking) { booking.planting.rank == rank }
+    })
+    and (every i, a in entries {
+      every j, b in entries { i == j or are_apart(a, b) }
+    })
+    and every at in 0..season_count {
+      every rank in 0..entries.size { waits_fairly(field, entries, rank, at) }
+    }
+}
+
+spec fn has_right_sowings(each: Outlook) -> Bool {
+  every sown in each.sowings { is_right_sowing(sown, each.sample.stock, each.sample.stand) }
+}
+
+pub fn make_plan(bank: Bank, calendar: Calendar) -> Plan {
+  claim keeps_the_rules(bank.field, result.entries, calendar.season_count())
+  claim result.entries.size + result.untested.size == bank.samples.size
+
+  // The sooner a sample falls below its threshold, the more urgent it is.
+  claim every i, entry in result.entries {
+    every j in 0..i {
+      result.entries[j].outlook.days_left <= entry.outlook.days_left
+    }
+  }
+
+  var outlooks = List<Outlook>(), untested = List<Sample>()
+  for sample in bank.samples {
+    invariant every each in outlooks { has_right_sowings(each) }
+
+    match outlook.assess(sample, calendar) {
+      some(assessed) => outlooks.push(assessed)
+      none => untested.push(sample)
+    }
+  }
+
+  outlooks.sort_by(each => each.urgency())
+  Plan { calendar, entries: book(bank.field, outlooks, calendar), untested }
+}
+
+fn book(field: Field, outlooks: [Outlook], calendar: Calendar) -> List<Entry> {
+  proved require every each in outlooks { has_right_sowings(each) }
+  claim result.size == outlooks.size
+  claim every rank, entry in result { entry.outlook.days_left == outlooks[rank].days_left }
+  claim keeps_the_rules(field, result, calendar.season_count())
+
+  requests =
+    outlooks.map(each => Request { crop: each.sample.crop, sowable_seasons: each.sowings.size })
+  seasons = schedule.schedule(field, requests, calendar.season_count())
+  entries = List.filled_by(outlooks.size, rank => {
+    Entry {
+      outlook: outlooks[rank],
+      fate: fate_of(rank, outlooks[rank], seasons)
+        else unbooked_fate(outlooks[rank], field, calendar),
+    }
+  })
+
+  prove every at, plantings in seasons {
+    every each in plantings {
+      each.rank < entries.size and planting_in(entries[each.rank], at) == each
+    }
+  }
+
+  prove every at, plantings in seasons {
+    every each in plantings { plantings_in(entries, at).has(each) }
+  }
+
+  prove every at in 0..seasons.size {
+    every rank in 0..entries.size { waits_fairly(field, entries, rank, at) }
+  } by {
+    more_plantings_crowd_too(
+      field,
+      seasons[at],
+      plantings_in(entries, at),
+      rank,
+      requests[rank].crop,
+    )
+  }
+
+  entries
+}
+
+proof fn more_plantings_crowd_too(
+  field: Field,
+  fewer: [Planting],
+  more: [Planting],
+  rank: Int,
+  crop: Crop,
+) {
+  require every each in fewer { more.has(each) }
+  claim if is_crowded_out(field, fewer, rank, crop) { is_crowded_out(field, more, rank, crop) }
+}
+
+fn fate_of(rank: Size, waiting: Outlook, seasons: [List<Planting>]) -> Fate? {
+  claim match result {
+    some(fate) => fate is :sown(booking)
+      and booking.season < min(seasons.size, waiting.sowings.size)
+      and booking.planting.rank == rank
+      and seasons[booking.season].has(booking.planting)
+      and booking.sowing == waiting.sowings[booking.season]
+    none => every at, plantings in seasons {
+      at >= waiting.sowings.size or not is_planted(plantings, rank)
+    }
+  }
+
+  for at, plantings in seasons.first_items(waiting.sowings.size) {
+    planting = plantings.first_where(each => each.rank == rank) else continue
+    return :sown(Booking { season: at, planting, sowing: waiting.sowings[at] })
+  }
+
+  none
+}
+
+fn unbooked_fate(waiting: Outlook, field: Field, calendar: Calendar) -> Fate {
+  claim result is not :sown(_)
+
+  if not waiting.is_due(calendar) { return :not_due }
+  if waiting.sample.stock.spare() == 0 { return :unsown(:no_spare_seed) }
+  if waiting.sowings.is_empty() { return :unsown(:too_weak) }
+  if not field.has_plot_of(waiting.sample.crop.area) { return :unsown(:no_plot) }
+  :unsown(:no_room)
+}
+
+// Says whether the sample falls below its threshold before the plan sows it.
+pub fn Entry.is_late(self, calendar: Calendar) -> Bool {
+  match @fate {
+    :sown(booking) => @outlook.is_late_in(calendar, booking.season)
+    :unsown(_) => true
+    :not_due => false
+  }
+}
