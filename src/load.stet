@@ -1,0 +1,141 @@
+// Turns the curator's five tables into a Bank, or fails with the first mistake in them.
+import csv { Csv }
+import time { Date }
+import ./bank { Bank, Sample }
+import ./field { Area, Cage, Coordinate, Distance, Field, Plot, Side }
+import ./planting { Crop, Day, Flowering, Pollinator }
+import ./sowing { Percent, PlantCount, SeedCount, Stand, Stock }
+import ./tables { Names, Place, Table }
+import ./viability { GerminationTest, Sigma }
+
+pub data Tables { species: Table, samples: Table, tests: Table, plots: Table, cages: Table }
+
+data SpeciesRow is Csv {
+  species: Text,
+  crosses_with: Text?,
+  pollinator: Pollinator,
+  isolation_m: Distance,
+  flowers_from: Day,
+  flowers_to: Day,
+  threshold: Percent,
+  sigma_years: Sigma,
+  plants: PlantCount,
+  survival: Percent,
+  area_m2: Area,
+}
+
+// A blank in one of the optional columns takes the species' value.
+data SampleRow is Csv {
+  sample: Text,
+  species: Text,
+  seeds: SeedCount,
+  reserve: SeedCount,
+  threshold: Percent?,
+  flowers_from: Day?,
+  flowers_to: Day?,
+}
+
+data TestRow is Csv { sample: Text, date: Date, tested: SeedCount, germinated: SeedCount }
+
+data PlotRow is Csv { plot: Text, x_m: Coordinate, y_m: Coordinate, width_m: Side, length_m: Side }
+
+data CageRow is Csv { cage: Text, area_m2: Area }
+
+data Species { row: SpeciesRow, crop: Crop }
+
+pub fn load(tables: Tables, start: Date) -> Bank {
+  var species_names = Names("species"), sample_names = Names("sample"), samples = List<Sample>()
+  species = load_species(tables.species, edit species_names)
+
+  tables.samples.each_row<SampleRow>((row, place) => {
+    sample_names.add(row.sample, place)
+    samples.push(row.to_sample(species[species_names.number_of(row.species, place)], place))
+  })
+
+  tables.tests.each_row<TestRow>((row, place) => {
+    samples[sample_names.number_of(row.sample, place)].tests.push(row.to_test(start, place))
+  })
+
+  Bank { samples, field: Field(load_plots(tables.plots), load_cages(tables.cages)) }
+}
+
+// A row may cross with a later one, so all the names are read first.
+fn load_species(source: Table, edit names: Names) -> List<Species> {
+  source.each_row<SpeciesRow>((row, place) => names.add(row.species, place))
+
+  var species = List<Species>()
+  source.each_row<SpeciesRow>((row, place) => {
+    relatives = (row.crosses_with else "").split(';').filter(name => not name.is_blank())
+    crop = Crop {
+      species: species.size,
+      crosses_with: relatives.map(name => names.number_of(name.trim(), place)),
+      pollinator: row.pollinator,
+      isolation: row.isolation_m,
+      flowering: flowering(row.flowers_from, row.flowers_to, place),
+      area: row.area_m2,
+    }
+
+    species.push(Species { row, crop })
+  })
+
+  species
+}
+
+fn flowering(first: Day, last: Day, place: Place) -> Flowering {
+  if first > last {
+    fail place.mistake("flowering ends on day {last}, before it starts on day {first}")
+  }
+
+  Flowering { first, last }
+}
+
+fn SampleRow.to_sample(self, species: Species, place: Place) -> Sample {
+  usual = species.row
+  own_flowering =
+    flowering(@flowers_from else usual.flowers_from, @flowers_to else usual.flowers_to, place)
+  Sample {
+    name: @sample,
+    species: usual.species,
+    stock: Stock { seeds: @seeds, reserve: @reserve },
+    threshold: @threshold else usual.threshold,
+    sigma: usual.sigma_years,
+    tests: [],
+    stand: Stand { plants: usual.plants, survival: usual.survival },
+    crop: Crop { ..species.crop, flowering: own_flowering },
+  }
+}
+
+fn TestRow.to_test(self, start: Date, place: Place) -> GerminationTest {
+  if @tested == 0 { fail place.mistake("no seeds were tested") }
+  if @germinated > @tested { fail place.mistake("more seeds germinated than were tested") }
+  if @date > start {
+    fail place.mistake("the test is dated after the plan's start, {start}")
+  }
+
+  GerminationTest { date: @date, tested: @tested, germinated: @germinated }
+}
+
+fn load_plots(source: Table) -> List<Plot> {
+  var names = Names("plot"), plots = List<Plot>()
+  source.each_row<PlotRow>((row, place) => {
+    names.add(row.plot, place)
+    plot = Plot { name: row.plot, x: row.x_m, y: row.y_m, width: row.width_m, length: row.length_m }
+    if plots.first_where(other => other.overlaps(plot)) is some(other) {
+      fail place.mistake("the plot \"{plot.name}\" overlaps \"{other.name}\"")
+    }
+
+    plots.push(plot)
+  })
+
+  plots
+}
+
+fn load_cages(source: Table) -> List<Cage> {
+  var names = Names("cage"), cages = List<Cage>()
+  source.each_row<CageRow>((row, place) => {
+    names.add(row.cage, place)
+    cages.push(Cage { name: row.cage, area: row.area_m2 })
+  })
+
+  cages
+}

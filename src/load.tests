@@ -1,0 +1,110 @@
+import ./fixtures { start }
+import ./tables { BadInput }
+import ./plan
+
+table File | text: Str {
+  species  | "species,crosses_with,pollinator,isolation_m,flowers_from,flowers_to,threshold,sigma_years,plants,survival,area_m2\nOnion, shallot; ,insects,400.5,60,90,85,10,100,80,20\nShallot,,wind,0,1,365,70,2.5,50,100,0.5\n"
+  samples  | "\u{feff}Sample, Species,seeds,reserve,threshold,flowers_from,flowers_to,donor\r\nA1,ONION,900,500,,,,Ann\r\n,,,,,,,\r\nA2,onion,10,500,60,70,,Bo\r\n"
+  tests    | "sample,date,tested,germinated\na2,2027-03-01,50,45\n"
+  plots    | "plot,x_m,y_m,width_m,length_m\nnorth,-5,0,10,2.5\n"
+  cages    | "cage,area_m2\nC1,20\n"
+}
+
+// Loads the files above, with another text in place of one.
+fn load_with(changed: File, text: Str) -> Bank {
+  all = File.all.map(file => Table {
+    file: file.name,
+    text: if file == changed { text } else { file.text },
+  })
+
+  load(
+    Tables { species: all[0], samples: all[1], tests: all[2], plots: all[3], cages: all[4] },
+    start,
+  )
+}
+
+fn mistake_in(file: File, text: Str) -> Text {
+  _ = load_with(file, text) catch e { return e.describe() }
+  "no mistake"
+}
+
+fn mistake_after(file: File, row: Str) -> Text { mistake_in(file, file.text + row) }
+
+test "a sample takes its species' values, unless it has its own" {
+  bank = load_with(:cages, "cage,area_m2")
+  expect bank.samples[0] == Sample {
+    name: "A1",
+    species: "Onion",
+    stock: Stock { seeds: 900, reserve: 500 },
+    threshold: 85,
+    sigma: 10.0,
+    tests: [],
+    stand: Stand { plants: 100, survival: 80 },
+    crop: Crop { ..fixtures.onion, crosses_with: [1], isolation: 400.5 },
+  }
+
+  expect bank.samples[1].threshold == 60
+  expect bank.samples[1].crop.flowering == Flowering { first: 70, last: 90 }
+  expect bank.samples[1].tests == [GerminationTest { date: start, tested: 50, germinated: 45 }]
+  expect bank.field == Field([Plot { name: "north", x: -5, y: 0, width: 10, length: 2.5 }], [])
+}
+
+test "names have to be known, and to be listed once" {
+  expect mistake_after(:species, "Leek,Onoin,insects,1,1,1,1,1,1,1,1")
+    == `species, line 4: there's no species "Onoin"`
+  expect mistake_after(:samples, "A3,leek,1,1,,,,") == `samples, line 5: there's no species "leek"`
+  expect mistake_after(:samples, "a1,onion,1,1,,,,")
+    == `samples, line 5: the sample "a1" is listed twice`
+  expect mistake_after(:tests, "A3,2020-01-01,1,1") == `tests, line 3: there's no sample "A3"`
+  expect mistake_after(:plots, "North,50,50,1,1")
+    == `plots, line 3: the plot "North" is listed twice`
+  expect mistake_after(:cages, " ,5") == "cages, line 3: the cage has no name"
+}
+
+test "values that contradict each other are refused" {
+  expect mistake_after(:samples, "A3,onion,1,1,,91,,")
+    == "samples, line 5: flowering ends on day 90, before it starts on day 91"
+  expect mistake_after(:tests, "A1,2020-01-01,0,0") == "tests, line 3: no seeds were tested"
+  expect mistake_after(:tests, "A1,2020-01-01,5,6")
+    == "tests, line 3: more seeds germinated than were tested"
+  expect mistake_after(:tests, "A1,2027-03-02,5,5")
+    == "tests, line 3: the test is dated after the plan's start, 2027-03-01"
+  expect mistake_after(:plots, "south,4,2,5,5")
+    == `plots, line 3: the plot "south" overlaps "north"`
+}
+
+test "a missing column or a bad cell is named" {
+  expect mistake_in(:cages, "cage,size") == "cages, line 1: the column area_m2 is missing"
+  expect mistake_in(:cages, "") == "cages, line 1: the column cage is missing"
+  expect mistake_after(:cages, "C2")
+    == "cages, line 3: a row has a different number of cells than the header"
+  expect mistake_after(:cages, "C2,0") == "cages, line 3: area_m2: must be more than 0"
+  expect mistake_after(:plots, "C2,0.001,0,1,1")
+    == "plots, line 3: x_m: must be a number with at most 2 decimal places"
+  expect mistake_after(:plots, "C2,0,0,0,1")
+    == "plots, line 3: width_m: must be more than 0 and at most 10000000"
+  expect mistake_after(:samples, "A3,onion,-1,1,,,,")
+    == "samples, line 5: seeds: must be 0 to 1000000000"
+  expect mistake_after(:samples, "A3,onion,1,,,,,")
+    == "samples, line 5: reserve: is empty, but must be a whole number"
+  expect mistake_after(:species, "Leek,,bees,1,1,1,1,1,1,1,1")
+    == "species, line 4: pollinator: must be one of the allowed values (insects, wind)"
+  expect mistake_after(:species, "Leek,,wind,1,1,1,1,NaN,1,1,1")
+    == "species, line 4: sigma_years: must be 0.1 to 1000.0"
+  expect mistake_after(:species, "Leek,,wind,1,1,1,1,0,1,1,1")
+    == "species, line 4: sigma_years: must be 0.1 to 1000.0"
+  expect mistake_after(:tests, "A1,2020-02-30,5,5")
+    == "tests, line 3: date: must be a date, such as 2026-01-02"
+}
+
+test "damaged input is refused or planned, and never crashes" (
+  file: File,
+  position: u16,
+  new_byte: u8?,
+) {
+  var damaged = copy file.text.bytes
+  at = Int(position) % damaged.size
+  if new_byte is some(byte) { damaged[at] = byte } else { damaged.truncate(at) }
+  bank = load_with(file, damaged.utf8_lossy()) catch _ { return }
+  _ = plan.make_plan(bank, fixtures.three_seasons())
+}

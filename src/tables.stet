@@ -1,0 +1,56 @@
+// Reads a CSV file's rows, and keeps where each came from for the sake of error messages.
+import csv
+import unicode
+
+pub data Table { file: Text, text: Text }
+
+pub data Place { file: Text, line: Int }
+
+pub data BadInput { place: Place, message: Text }
+
+pub fn Place.mistake(self, message: Str) -> BadInput { BadInput { place: self, message } }
+
+pub fn BadInput.describe(self) -> Text { "{@place.file}, line {@place.line}: {@message}" }
+
+// Every one of T's columns has to be there, so that a misspelled one can't pass for blanks.
+pub fn Table.each_row<T: csv.Csv + Owned>(self, handle: fn(T, Place) fails BadInput) {
+  {
+    var reader = csv.named_reader(@text, ',')
+    reader.rename_columns(name => name.trim().lower_ascii())
+    for column in csv.column_names<T>() {
+      if not reader.names.has(column) { fail @place(1).mistake("the column {column} is missing") }
+    }
+
+    while reader.next() {
+      if reader.row.all(cell => cell.is_blank()) { continue }
+      handle(reader.decode<T>(csv.RecordOptions { trim_cells: true }), @place(reader.line))
+    }
+  } catch e {
+    fail match e {
+      BadInput(bad) => bad
+      csv.ParseError(bad) => @place(bad.line).mistake("{bad.kind.message()}")
+      csv.RecordError(bad) => {
+        hint = if bad.hint.is_empty() { "" } else { " ({bad.hint})" }
+        @place(bad.line).mistake("{bad.column}: {bad.message}{hint}")
+      }
+    }
+  }
+}
+
+fn Table.place(self, line: Int) -> Place { Place { file: @file, line } }
+
+// The names in one file, numbered from 0. Case and surrounding spaces don't count.
+pub type Names { kind: Text, numbers: Map<Text, Size> }
+
+pub fn Names.new(kind: Str) -> Names { Names { kind, numbers: Map() } }
+
+pub fn Names.add(edit self, name: Str, place: Place) {
+  key = unicode.name_key(name)
+  if key.is_empty() { fail place.mistake("the {@kind} has no name") }
+  if @numbers.has(key) { fail place.mistake("the {@kind} \"{name}\" is listed twice") }
+  @numbers[key] = @numbers.size
+}
+
+pub fn Names.number_of(self, name: Str, place: Place) -> Size {
+  @numbers.get(unicode.name_key(name)) else fail place.mistake("there's no {@kind} \"{name}\"")
+}
