@@ -1,0 +1,2 @@
+cage,area_m2
+Cage-1,16
