@@ -4,9 +4,9 @@ import ./calendar { Calendar }
 import ./field { Field }
 import ./outlook { Outlook }
 import ./planting { Crop, Planting, can_grow_together }
-import ./schedule { Request, is_allowed, is_fair, is_planted }
-import ./sowing { Sowing, is_right_sowing }
+import ./schedule { Request, is_planted }
 import ./season { is_crowded_out, is_usable }
+import ./sowing { Sowing, is_right_sowing }
 
 // `entries` are most urgent first, so a planting's rank is its sample's place among them.
 pub data Plan { calendar: Calendar, entries: List<Entry>, untested: List<Sample> }
@@ -69,7 +69,13 @@ spec fn has_right_sowings(each: Outlook) -> Bool {
 
 pub fn make_plan(bank: Bank, calendar: Calendar) -> Plan {
   claim keeps_the_rules(bank.field, result.entries, calendar.season_count())
+
+  // Each sample is in the plan once.
   claim result.entries.size + result.untested.size == bank.samples.size
+  claim every sample in bank.samples {
+    (any entry in result.entries { identical(entry.outlook.sample, sample) })
+      or any each in result.untested { identical(each, sample) }
+  }
 
   // The sooner a sample falls below its threshold, the more urgent it is.
   claim every i, entry in result.entries {
@@ -79,7 +85,12 @@ pub fn make_plan(bank: Bank, calendar: Calendar) -> Plan {
   }
 
   var outlooks = List<Outlook>(), untested = List<Sample>()
-  for sample in bank.samples {
+  for at, sample in bank.samples {
+    invariant every done in bank.samples[..at] {
+      (any each in outlooks { identical(each.sample, done) })
+        or any each in untested { identical(each, done) }
+    }
+
     invariant every each in outlooks { has_right_sowings(each) }
 
     match outlook.assess(sample, calendar) {
@@ -95,7 +106,7 @@ pub fn make_plan(bank: Bank, calendar: Calendar) -> Plan {
 fn book(field: Field, outlooks: [Outlook], calendar: Calendar) -> List<Entry> {
   proved require every each in outlooks { has_right_sowings(each) }
   claim result.size == outlooks.size
-  claim every rank, entry in result { entry.outlook.days_left == outlooks[rank].days_left }
+  claim every rank, entry in result { identical(entry.outlook, outlooks[rank]) }
   claim keeps_the_rules(field, result, calendar.season_count())
 
   requests =
