@@ -24,3 +24,24 @@
    distance.
 5. No plot or cage is booked twice in a season, or given a planting that's too big for it.
 6. No sample is overlooked: each is sown in time, isn't due yet, or is listed as too late or untested.
+
+## Other rules
+- Of samples that are due on the same day, or are all overdue, the one with the lowest germination
+  goes first, and then the first by name.
+- A sample is in time if its season starts before its due date.
+- A sample with no germination test is listed as untested, and isn't planned.
+- Tests on one date count as one. Tests from before a sample's best result don't affect its trend.
+- A test in which every seed germinated counts as if half a seed had failed. A sample whose latest
+  test had no germination is taken to be dead.
+- Distance is measured between plots' nearest edges, and exactly the isolation distance is enough.
+- Crossing isn't passed along: if A crosses with B and B with C, A needn't cross with C.
+- Of plots or cages that are the same size, the first listed is preferred. Any cage can stand on any
+  plot, as long as the planting fits both.
+- A short planting is given as much ground as a full one.
+- Once a season has turned a sample away, its more urgent plantings are no longer moved to make room.
+- "Germ." is the estimate for that season's first day in a season's table, and for the plan's first
+  day elsewhere.
+- Names match whatever their case. An unknown or repeated name, overlapping plots, and a test that's
+  dated after `--start` are mistakes, and the first mistake stops the run.
+- Lengths have at most two decimal places. Numbers far beyond any real bank's, such as over a billion
+  seeds in a sample, are refused with the allowed range.
