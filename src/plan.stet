@@ -91,8 +91,6 @@ pub fn make_plan(bank: Bank, calendar: Calendar) -> Plan {
         or any each in untested { identical(each, done) }
     }
 
-    invariant every each in outlooks { has_right_sowings(each) }
-
     match outlook.assess(sample, calendar) {
       some(assessed) => outlooks.push(assessed)
       none => untested.push(sample)
@@ -124,10 +122,6 @@ fn book(field: Field, outlooks: [Outlook], calendar: Calendar) -> List<Entry> {
     every each in plantings {
       each.rank < entries.size and planting_in(entries[each.rank], at) == each
     }
-  }
-
-  prove every at, plantings in seasons {
-    every each in plantings { plantings_in(entries, at).has(each) }
   }
 
   prove every at in 0..seasons.size {

@@ -56,6 +56,7 @@ pub fn schedule(field: Field, requests: [Request], season_count: Size) -> List<L
       is_sown[rank] == is_planted_before(seasons, at, rank)
     }
 
+    // Adding a season leaves the earlier ones as they were.
     invariant every earlier in 0..at { is_allowed(field, requests, seasons, earlier) }
     invariant every earlier in 0..at { is_fair(field, requests, seasons, earlier) }
 

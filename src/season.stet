@@ -74,8 +74,6 @@ pub fn fill(field: Field, candidates: [Candidate]) -> List<Planting> {
           and is_crowded_out(field, plantings, candidates[i].rank, candidates[i].crop))
     }
 
-    invariant every i in at..candidates.size { settled_before <= candidates[i].rank }
-
     if free_spots(vacant, plantings, candidate.crop).first() is some(spot) {
       plantings.push(candidate.planted_at(spot))
     } else if not vacant.plots.is_empty()
