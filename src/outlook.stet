@@ -1,7 +1,7 @@
 // When a sample falls due, how urgent that makes it, and what would be sown in each season.
 import ./bank { Sample }
 import ./calendar { Calendar }
-import ./sowing { Germination, Sowing, is_right_sowing }
+import ./sowing { Germination, Sowing, is_right_sowing, yields }
 import ./viability { Forecast }
 
 // What runs out first: germination, or the spare seed that a full stand takes.
@@ -18,26 +18,92 @@ pub data Outlook {
   sowings: List<Sowing>,
 }
 
+// Returns the germination that a sample's tests predict for this many days after the plan's start.
+// The claims are stated in terms of this, and take it as given.
+pub fn estimate(sample: Sample, calendar: Calendar, days: Int) -> Germination? {
+  forecast = try viability.forecast(sample.tests, sample.sigma)
+  forecast.germination(calendar.start(), days)
+}
+
+// Says whether all of a sample's spare seed is expected to give this many plants.
+pub spec fn can_give(sample: Sample, germination: Int, plants: Int) -> Bool {
+  yields(sample.stock.seeds - sample.stock.reserve, germination, sample.stand.survival, plants)
+}
+
+// A sample is below its threshold if it germinates too poorly, or can't give a full stand.
+pub spec fn is_below_threshold(sample: Sample, germination: Int) -> Bool {
+  germination < sample.threshold * 100 or not can_give(sample, germination, sample.stand.plants)
+}
+
+// The sample is below its threshold on its due date, for the reason that's given, and isn't on the
+// day before.
+pub spec fn has_right_due_date(outlook: Outlook, calendar: Calendar) -> Bool {
+  sample = outlook.sample
+  outlook.days_left >= 0
+    and estimate(sample, calendar, 0) == outlook.germination
+    and estimate(sample, calendar, outlook.days_left) is some(when_due)
+    and is_below_threshold(sample, when_due)
+    and (outlook.cause is :germination) == (when_due < sample.threshold * 100)
+    and (outlook.days_left == 0
+      or (estimate(sample, calendar, outlook.days_left - 1) is some(day_before)
+        and not is_below_threshold(sample, day_before)))
+}
+
+// This is only tested, since the estimate is made with floats.
+pub spec fn never_rises(sample: Sample, calendar: Calendar) -> Bool {
+  every later: Int {
+    every earlier in 0..later {
+      (estimate(sample, calendar, later) else 0)
+        <= (estimate(sample, calendar, earlier) else 10_000)
+    }
+  }
+}
+
+// The due date splits time in two: the sample is fit to sow on every day before it, and none after.
+pub proof fn is_below_from_due_date(outlook: Outlook, calendar: Calendar, day: Size) {
+  require has_right_due_date(outlook, calendar), never_rises(outlook.sample, calendar)
+  claim if estimate(outlook.sample, calendar, day) is some(germination) {
+    is_below_threshold(outlook.sample, germination) == (day >= outlook.days_left)
+  }
+
+  sample = outlook.sample
+  on_day = estimate(sample, calendar, day) else 0
+  weaker_is_below_too(sample, on_day, estimate(sample, calendar, outlook.days_left) else 0)
+  weaker_is_below_too(sample, estimate(sample, calendar, outlook.days_left - 1) else 0, on_day)
+}
+
+proof fn weaker_is_below_too(sample: Sample, weaker: Germination, stronger: Germination) {
+  claim if weaker <= stronger and is_below_threshold(sample, stronger) {
+    is_below_threshold(sample, weaker)
+  }
+}
+
 // Returns none if the sample has never been tested.
 pub fn assess(sample: Sample, calendar: Calendar) -> Outlook? {
+  claim (result is none) == sample.tests.is_empty()
   claim if result is some(outlook) {
     identical(outlook.sample, sample)
+      and has_right_due_date(outlook, calendar)
       and every sown in outlook.sowings { is_right_sowing(sown, sample.stock, sample.stand) }
   }
 
   forecast = try viability.forecast(sample.tests, sample.sigma)
   start = calendar.start()
-  germination_days = forecast.days_until_below(start, sample.threshold * 100)
-  seed_days = match sowing.lowest_germination(sample.stock, sample.stand) {
-    some(lowest) => forecast.days_until_below(start, lowest)
+  threshold = sample.threshold * 100
+  days_left = match sowing.lowest_germination(sample.stock, sample.stand) {
+    some(lowest) => forecast.days_until_below(start, max(threshold, lowest))
     none => 0
   }
 
   var outlook = Outlook {
     sample,
     germination: forecast.germination(start, 0),
-    days_left: min(germination_days, seed_days),
-    cause: if seed_days < germination_days { :seed_count } else { :germination },
+    days_left,
+    cause: if forecast.germination(start, days_left) < threshold {
+      :germination
+    } else {
+      :seed_count
+    },
     sowings: [],
   }
 

@@ -23,6 +23,14 @@ test "a sample falls due early if its spare seed is about to be too little" {
   expect outlook_of(sample_of("a", 95, spare: 100)).days_left == 0
 }
 
+test "germination is named as the cause unless the seed runs out on an earlier day" {
+  // 148 spare seeds give a full stand down to 84.46%, and 147 down to 85.04%.
+  expect outlook_of(sample_of("a", 90, spare: 148)).cause is :germination
+  expect outlook_of(sample_of("a", 90, spare: 147)).cause is :seed_count
+  expect outlook_of(sample_of("a", 85, spare: 0)).cause is :seed_count
+  expect outlook_of(sample_of("a", 84, spare: 0)).cause is :germination
+}
+
 test "sowings stop when no plant is expected" {
   expect outlook_of(sample_of("a", 2, spare: 90)).sowings.size == 2
   expect outlook_of(sample_of("a", 0)).sowings.is_empty()

@@ -24,6 +24,8 @@ const usual_rate_weight = 50.0
 
 // Returns none if the sample has never been tested. The tests can be in any order.
 pub fn forecast(tests: [GerminationTest], sigma: Sigma) -> Forecast? {
+  claim (result is none) == tests.is_empty()
+
   history = pooled_by_date(tests)
   latest = try history.last()
 
@@ -47,10 +49,15 @@ pub fn Forecast.germination(self, start: Date, days: Int) -> Germination {
 // Returns how many days after `start` germination is first below `limit`, or 0 if it already is.
 pub fn Forecast.days_until_below(self, start: Date, limit: Germination) -> Int {
   require limit > 0
+  claim result >= 0 and @germination(start, result) < limit
+  claim result == 0 or @germination(start, result - 1) >= limit
 
   var low = 0, high = 1
   while @germination(start, high) >= limit { high *= 2 }
   while low < high {
+    invariant 0 <= low <= high and @germination(start, high) < limit
+    invariant low == 0 or @germination(start, low - 1) >= limit
+
     middle = low + (high - low) / 2
     if @germination(start, middle) < limit { high = middle } else { low = middle + 1 }
   }

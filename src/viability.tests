@@ -56,15 +56,18 @@ test "a perfect result still ages, and a sample that didn't germinate is dead" {
 type Count = Int where 0 <= it <= 1_000_000
 type Limit = Int where 1 <= it <= 10_000
 
+fn tests_from(results: [(Date, Count, Count)]) -> List<GerminationTest> {
+  results.map(((date, germinated, failed)) => {
+    GerminationTest { date, tested: max(germinated + failed, 1), germinated }
+  })
+}
+
 test "the forecast never beats the latest test, and is first below the limit on the day it says" (
   results: List<(Date, Count, Count)>,
   sigma: Sigma,
   limit: Limit,
 ) {
-  tests = results.map(((date, germinated, failed)) => {
-    GerminationTest { date, tested: max(germinated + failed, 1), germinated }
-  })
-
+  tests = tests_from(results)
   aging = forecast(tests, sigma) else return
   start = tests.map(each => each.date).max() else panic("there are tests")
   latest = tests.filter(each => each.date == start)
@@ -74,4 +77,24 @@ test "the forecast never beats the latest test, and is first below the limit on 
   days = aging.days_until_below(start, limit)
   expect aging.germination(start, days) < limit
   expect days == 0 or aging.germination(start, days - 1) >= limit
+}
+
+// The proofs about lateness rely on this.
+test "the forecast never rises" (
+  results: List<(Date, Count, Count)>,
+  sigma: Sigma,
+  start: Date,
+  days: Size,
+  more_days: Size,
+) {
+  aging = forecast(tests_from(results), sigma) else return
+  expect aging.germination(start, days + more_days) <= aging.germination(start, days)
+}
+
+test "the forecast never rises from one day to the next, over a sample's whole life" {
+  tests = [GerminationTest { date: new_year(2000), tested: 1_000_000, germinated: 1_000_000 }]
+  aging = forecast(tests, each(0.1, 8.0, 60.0)) else panic("there are tests")
+  life = aging.days_until_below(new_year(2000), 1)
+  daily = List.filled_by(life + 1, day => aging.germination(new_year(2000), day))
+  expect daily[0] == 10_000 and daily.reversed().is_sorted()
 }
