@@ -25,6 +25,11 @@ pub fn estimate(sample: Sample, calendar: Calendar, days: Int) -> Germination? {
   forecast.germination(calendar.start(), days)
 }
 
+// Returns the estimate for the day on which a season is sown.
+pub fn estimate_in(sample: Sample, calendar: Calendar, season: Int) -> Germination? {
+  estimate(sample, calendar, calendar.days_until(season))
+}
+
 // Says whether all of a sample's spare seed is expected to give this many plants.
 pub spec fn can_give(sample: Sample, germination: Int, plants: Int) -> Bool {
   yields(sample.stock.seeds - sample.stock.reserve, germination, sample.stand.survival, plants)
@@ -38,6 +43,7 @@ pub spec fn is_below_threshold(sample: Sample, germination: Int) -> Bool {
 // The sample is below its threshold on its due date, for the reason that's given, and isn't on the
 // day before.
 pub spec fn has_right_due_date(outlook: Outlook, calendar: Calendar) -> Bool {
+  opaque
   sample = outlook.sample
   outlook.days_left >= 0
     and estimate(sample, calendar, 0) == outlook.germination
@@ -78,13 +84,48 @@ proof fn weaker_is_below_too(sample: Sample, weaker: Germination, stronger: Germ
   }
 }
 
+// The sample's due date is on or before the day on which this season is sown.
+pub spec fn is_due_by(outlook: Outlook, calendar: Calendar, season: Int) -> Bool {
+  0 <= season <= calendar.season_count() and outlook.days_left <= calendar.days_until(season)
+}
+
+// The spare seed is expected to give a plant in this season, and in each one before it.
+pub spec fn lasts_until(sample: Sample, calendar: Calendar, season: Int) -> Bool {
+  every at in 0..season + 1 {
+    estimate_in(sample, calendar, at) is some(germination) and can_give(sample, germination, 1)
+  }
+}
+
+// The sample can't wait for the season after the plan, and its seed lasts until this one.
+pub spec fn wants_a_spot(outlook: Outlook, calendar: Calendar, season: Int) -> Bool {
+  is_due_by(outlook, calendar, calendar.season_count())
+    and lasts_until(outlook.sample, calendar, season)
+}
+
+// The seed is counted for the germination that's expected in this very season.
+pub spec fn is_right_for(sown: Sowing, sample: Sample, calendar: Calendar, season: Int) -> Bool {
+  estimate_in(sample, calendar, season) == sown.germination
+    and is_right_sowing(sown, sample.stock, sample.stand)
+}
+
+pub spec fn has_right_sowings(outlook: Outlook, calendar: Calendar) -> Bool {
+  opaque
+  outlook.sowings.size <= calendar.season_count()
+    and (every season in 0..calendar.season_count() {
+      (season < outlook.sowings.size) == wants_a_spot(outlook, calendar, season)
+    })
+    and every season, sown in outlook.sowings {
+      is_right_for(sown, outlook.sample, calendar, season)
+    }
+}
+
 // Returns none if the sample has never been tested.
 pub fn assess(sample: Sample, calendar: Calendar) -> Outlook? {
   claim (result is none) == sample.tests.is_empty()
   claim if result is some(outlook) {
     identical(outlook.sample, sample)
       and has_right_due_date(outlook, calendar)
-      and every sown in outlook.sowings { is_right_sowing(sown, sample.stock, sample.stand) }
+      and has_right_sowings(outlook, calendar)
   }
 
   forecast = try viability.forecast(sample.tests, sample.sigma)
@@ -115,10 +156,19 @@ pub fn assess(sample: Sample, calendar: Calendar) -> Outlook? {
 }
 
 fn possible_sowings(sample: Sample, forecast: Forecast, calendar: Calendar) -> List<Sowing> {
-  claim every sown in result { is_right_sowing(sown, sample.stock, sample.stand) }
+  proved require viability.forecast(sample.tests, sample.sigma) is some(own)
+    and identical(own, forecast)
+  claim result.size <= calendar.season_count()
+  claim every season, sown in result { is_right_for(sown, sample, calendar, season) }
+  claim every season in 0..calendar.season_count() {
+    (season < result.size) == lasts_until(sample, calendar, season)
+  }
 
   var sowings = List<Sowing>()
   for season in 0..calendar.season_count() {
+    invariant sowings.size == season and lasts_until(sample, calendar, season - 1)
+    invariant every at, sown in sowings { is_right_for(sown, sample, calendar, at) }
+
     germination = forecast.germination(calendar.start(), calendar.days_until(season))
     sowings.push(sowing.sow(sample.stock, sample.stand, germination) else break)
   }

@@ -2,11 +2,11 @@
 import ./bank { Bank, Sample }
 import ./calendar { Calendar }
 import ./field { Field }
-import ./outlook { Outlook }
+import ./outlook { Outlook, has_right_due_date, has_right_sowings, is_right_for, wants_a_spot }
 import ./planting { Crop, Planting, can_grow_together }
 import ./schedule { Request, is_planted }
 import ./season { is_crowded_out, is_usable }
-import ./sowing { Sowing, is_right_sowing }
+import ./sowing { Sowing }
 
 // `entries` are most urgent first, so a planting's rank is its sample's place among them.
 pub data Plan { calendar: Calendar, entries: List<Entry>, untested: List<Sample> }
@@ -19,13 +19,15 @@ pub data Booking { season: Size, planting: Planting, sowing: Sowing }
 
 pub type Obstacle = no_spare_seed | too_weak | no_plot | no_room
 
-// A booking is for its own sample's needs, and sows the right amount of its seed.
-spec fn is_well_booked(field: Field, entry: Entry) -> Bool {
+// A booking is for its own sample's needs, and sows the right amount of its seed for its season.
+spec fn is_well_booked(field: Field, calendar: Calendar, entry: Entry) -> Bool {
   :sown(booking) = entry.fate else return true
   sample = entry.outlook.sample
-  booking.planting.crop == sample.crop
+  booking.season < calendar.season_count()
+    and wants_a_spot(entry.outlook, calendar, booking.season)
+    and booking.planting.crop == sample.crop
     and is_usable(field, booking.planting.spot, sample.crop)
-    and is_right_sowing(booking.sowing, sample.stock, sample.stand)
+    and is_right_for(booking.sowing, sample, calendar, booking.season)
 }
 
 spec fn are_apart(a: Entry, b: Entry) -> Bool {
@@ -35,9 +37,15 @@ spec fn are_apart(a: Entry, b: Entry) -> Bool {
 }
 
 // A sample that could be sown in this season, and hasn't been by its end, has no spot in it.
-spec fn waits_fairly(field: Field, entries: [Entry], rank: Int, at: Int) -> Bool {
+spec fn waits_fairly(
+  field: Field,
+  calendar: Calendar,
+  entries: [Entry],
+  rank: Int,
+  at: Int,
+) -> Bool {
   entry = entries.get(rank) else return false
-  at >= entry.outlook.sowings.size
+  not wants_a_spot(entry.outlook, calendar, at)
     or (entry.fate is :sown(booking) and booking.season <= at)
     or is_crowded_out(field, plantings_in(entries, at), rank, entry.outlook.sample.crop)
 }
@@ -50,25 +58,24 @@ spec fn planting_in(entry: Entry, at: Int) -> Planting? {
   if entry.fate is :sown(booking) and booking.season == at { booking.planting } else { none }
 }
 
-spec fn keeps_the_rules(field: Field, entries: [Entry], season_count: Int) -> Bool {
-  (every entry in entries { is_well_booked(field, entry) })
+spec fn keeps_the_rules(field: Field, calendar: Calendar, entries: [Entry]) -> Bool {
+  (every entry in entries { is_well_booked(field, calendar, entry) })
     and (every rank, entry in entries {
       if entry.fate is :sown(booking) { booking.planting.rank == rank }
     })
     and (every i, a in entries {
       every j, b in entries { i == j or are_apart(a, b) }
     })
-    and every at in 0..season_count {
-      every rank in 0..entries.size { waits_fairly(field, entries, rank, at) }
+    and every at in 0..calendar.season_count() {
+      every rank in 0..entries.size { waits_fairly(field, calendar, entries, rank, at) }
     }
 }
 
-spec fn has_right_sowings(each: Outlook) -> Bool {
-  every sown in each.sowings { is_right_sowing(sown, each.sample.stock, each.sample.stand) }
-}
-
 pub fn make_plan(bank: Bank, calendar: Calendar) -> Plan {
-  claim keeps_the_rules(bank.field, result.entries, calendar.season_count())
+  claim keeps_the_rules(bank.field, calendar, result.entries)
+  claim result.calendar == calendar
+  claim every entry in result.entries { has_right_due_date(entry.outlook, calendar) }
+  claim every sample in result.untested { sample.tests.is_empty() }
 
   // Each sample is in the plan once.
   claim result.entries.size + result.untested.size == bank.samples.size
@@ -86,6 +93,10 @@ pub fn make_plan(bank: Bank, calendar: Calendar) -> Plan {
 
   var outlooks = List<Outlook>(), untested = List<Sample>()
   for at, sample in bank.samples {
+    invariant every each in outlooks {
+      has_right_due_date(each, calendar) and has_right_sowings(each, calendar)
+    }
+
     invariant every done in bank.samples[..at] {
       (any each in outlooks { identical(each.sample, done) })
         or any each in untested { identical(each, done) }
@@ -102,10 +113,10 @@ pub fn make_plan(bank: Bank, calendar: Calendar) -> Plan {
 }
 
 fn book(field: Field, outlooks: [Outlook], calendar: Calendar) -> List<Entry> {
-  proved require every each in outlooks { has_right_sowings(each) }
+  proved require every each in outlooks { has_right_sowings(each, calendar) }
   claim result.size == outlooks.size
   claim every rank, entry in result { identical(entry.outlook, outlooks[rank]) }
-  claim keeps_the_rules(field, result, calendar.season_count())
+  claim keeps_the_rules(field, calendar, result)
 
   requests =
     outlooks.map(each => Request { crop: each.sample.crop, sowable_seasons: each.sowings.size })
@@ -125,7 +136,7 @@ fn book(field: Field, outlooks: [Outlook], calendar: Calendar) -> List<Entry> {
   }
 
   prove every at in 0..seasons.size {
-    every rank in 0..entries.size { waits_fairly(field, entries, rank, at) }
+    every rank in 0..entries.size { waits_fairly(field, calendar, entries, rank, at) }
   } by {
     more_plantings_crowd_too(
       field,

@@ -54,3 +54,11 @@ test "a sample that can't be sown says why, and takes nobody's place" {
       "new untested",
     ]
 }
+
+test "a sample that has to wait is given more seed" {
+  samples = ["a", "b", "c"].map(name => sample_of(name, 90))
+  plan = make_plan(Bank { samples, field: Field([plot_at(0)], []) }, three_seasons())
+  seeds =
+    plan.entries.map(entry => if entry.fate is :sown(booking) { booking.sowing.seeds } else { 0 })
+  expect seeds == [139, 142, 146]
+}

@@ -27,12 +27,15 @@ pub spec fn yields(seeds: Int, germination: Int, survival: Int, plants: Int) -> 
 }
 
 // A sowing leaves the reserve alone, and is either the fewest seeds that give a full stand, or all
-// the spare seed and marked as short.
+// the spare seed and marked as short. It expects at least one plant, and says how many.
 pub spec fn is_right_sowing(sown: Sowing, stock: Stock, stand: Stand) -> Bool {
   stock.seeds - sown.seeds >= stock.reserve
     and sown.is_short == not yields(sown.seeds, sown.germination, stand.survival, stand.plants)
     and not yields(sown.seeds - 1, sown.germination, stand.survival, stand.plants)
     and (not sown.is_short or stock.seeds - sown.seeds == stock.reserve)
+    and sown.expected_plants >= 1
+    and yields(sown.seeds, sown.germination, stand.survival, sown.expected_plants)
+    and not yields(sown.seeds, sown.germination, stand.survival, sown.expected_plants + 1)
 }
 
 // Returns none if all the spare seed isn't expected to give even one plant.
