@@ -71,6 +71,14 @@ spec fn keeps_the_rules(field: Field, calendar: Calendar, entries: [Entry]) -> B
     }
 }
 
+// The sooner a sample falls due, the more urgent it is. In a backlog they're all due already, and
+// then the weakest goes first.
+spec fn is_as_urgent(first: Outlook, second: Outlook) -> Bool {
+  if first.days_left != second.days_left { return first.days_left < second.days_left }
+  if first.germination != second.germination { return first.germination < second.germination }
+  first.sample.name <= second.sample.name
+}
+
 pub fn make_plan(bank: Bank, calendar: Calendar) -> Plan {
   claim keeps_the_rules(bank.field, calendar, result.entries)
   claim result.calendar == calendar
@@ -84,11 +92,8 @@ pub fn make_plan(bank: Bank, calendar: Calendar) -> Plan {
       or any each in result.untested { identical(each, sample) }
   }
 
-  // The sooner a sample falls below its threshold, the more urgent it is.
   claim every i, entry in result.entries {
-    every j in 0..i {
-      result.entries[j].outlook.days_left <= entry.outlook.days_left
-    }
+    every j in 0..i { is_as_urgent(result.entries[j].outlook, entry.outlook) }
   }
 
   var outlooks = List<Outlook>(), untested = List<Sample>()
