@@ -91,6 +91,7 @@ pub spec fn is_due_by(outlook: Outlook, calendar: Calendar, season: Int) -> Bool
 
 // The spare seed is expected to give a plant in this season, and in each one before it.
 pub spec fn lasts_until(sample: Sample, calendar: Calendar, season: Int) -> Bool {
+  opaque
   every at in 0..season + 1 {
     estimate_in(sample, calendar, at) is some(germination) and can_give(sample, germination, 1)
   }
@@ -104,6 +105,7 @@ pub spec fn wants_a_spot(outlook: Outlook, calendar: Calendar, season: Int) -> B
 
 // The seed is counted for the germination that's expected in this very season.
 pub spec fn is_right_for(sown: Sowing, sample: Sample, calendar: Calendar, season: Int) -> Bool {
+  opaque
   estimate_in(sample, calendar, season) == sown.germination
     and is_right_sowing(sown, sample.stock, sample.stand)
 }

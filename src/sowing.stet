@@ -62,6 +62,11 @@ pub fn lowest_germination(stock: Stock, stand: Stand) -> Germination? {
     none => not yields(stock.seeds - stock.reserve, 10_000, stand.survival, stand.plants)
   }
 
+  claim every germination: Germination {
+    yields(stock.seeds - stock.reserve, germination, stand.survival, stand.plants)
+      == (result is some(lowest) and germination >= lowest)
+  }
+
   if stock.spare() == 0 { return none }
   Germination.of((stand.plants * certain).ceil_div(stock.spare() * stand.survival))
 }
