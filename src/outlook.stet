@@ -99,6 +99,7 @@ pub spec fn lasts_until(sample: Sample, calendar: Calendar, season: Int) -> Bool
 
 // The sample can't wait for the season after the plan, and its seed lasts until this one.
 pub spec fn wants_a_spot(outlook: Outlook, calendar: Calendar, season: Int) -> Bool {
+  opaque
   is_due_by(outlook, calendar, calendar.season_count())
     and lasts_until(outlook.sample, calendar, season)
 }

@@ -2,7 +2,10 @@
 import ./bank { Bank, Sample }
 import ./calendar { Calendar }
 import ./field { Field }
-import ./outlook { Outlook, has_right_due_date, has_right_sowings, is_right_for, wants_a_spot }
+import ./outlook {
+  Outlook, can_give, is_due_by, never_rises, has_right_due_date, has_right_sowings, is_right_for,
+  wants_a_spot,
+}
 import ./planting { Crop, Planting, can_grow_together }
 import ./schedule { Request, is_planted }
 import ./season { is_crowded_out, is_usable }
@@ -28,6 +31,33 @@ spec fn is_well_booked(field: Field, calendar: Calendar, entry: Entry) -> Bool {
     and booking.planting.crop == sample.crop
     and is_usable(field, booking.planting.spot, sample.crop)
     and is_right_for(booking.sowing, sample, calendar, booking.season)
+}
+
+// A sample is only called not due if it can wait for the season after the plan, and the reason
+// that's given for leaving any other unsown is true. `waits_fairly` says the rest about room.
+spec fn is_true_fate(fate: Fate, outlook: Outlook, field: Field, calendar: Calendar) -> Bool {
+  opaque
+  sample = outlook.sample
+  is_due = is_due_by(outlook, calendar, calendar.season_count())
+  match fate {
+    :not_due => not is_due
+    :sown(_) => is_due
+    :unsown(:no_spare_seed) => is_due and sample.stock.seeds <= sample.stock.reserve
+    :unsown(:too_weak) => is_due
+      and sample.stock.seeds > sample.stock.reserve
+      and not can_give(sample, outlook.germination, 1)
+    :unsown(:no_plot) => wants_a_spot(outlook, calendar, 0)
+      and every plot in field.plots { plot.area() < sample.crop.area }
+    :unsown(:no_room) => wants_a_spot(outlook, calendar, 0)
+      and any plot in field.plots { plot.area() >= sample.crop.area }
+  }
+}
+
+// The sample falls due within the plan, and no season that starts before that day sows it.
+spec fn misses_its_due_date(entry: Entry, calendar: Calendar) -> Bool {
+  is_due_by(entry.outlook, calendar, calendar.season_count())
+    and not (entry.fate is :sown(booking)
+      and not is_due_by(entry.outlook, calendar, booking.season))
 }
 
 spec fn are_apart(a: Entry, b: Entry) -> Bool {
@@ -60,6 +90,7 @@ spec fn planting_in(entry: Entry, at: Int) -> Planting? {
 
 spec fn keeps_the_rules(field: Field, calendar: Calendar, entries: [Entry]) -> Bool {
   (every entry in entries { is_well_booked(field, calendar, entry) })
+    and (every entry in entries { is_true_fate(entry.fate, entry.outlook, field, calendar) })
     and (every rank, entry in entries {
       if entry.fate is :sown(booking) { booking.planting.rank == rank }
     })
@@ -83,6 +114,10 @@ pub fn make_plan(bank: Bank, calendar: Calendar) -> Plan {
   claim keeps_the_rules(bank.field, calendar, result.entries)
   claim result.calendar == calendar
   claim every entry in result.entries { has_right_due_date(entry.outlook, calendar) }
+  claim every entry in result.entries {
+    entry.is_late(calendar) == misses_its_due_date(entry, calendar)
+  }
+
   claim every sample in result.untested { sample.tests.is_empty() }
 
   // Each sample is in the plan once.
@@ -118,7 +153,10 @@ pub fn make_plan(bank: Bank, calendar: Calendar) -> Plan {
 }
 
 fn book(field: Field, outlooks: [Outlook], calendar: Calendar) -> List<Entry> {
-  proved require every each in outlooks { has_right_sowings(each, calendar) }
+  proved require every each in outlooks {
+    has_right_due_date(each, calendar) and has_right_sowings(each, calendar)
+  }
+
   claim result.size == outlooks.size
   claim every rank, entry in result { identical(entry.outlook, outlooks[rank]) }
   claim keeps_the_rules(field, calendar, result)
@@ -134,6 +172,8 @@ fn book(field: Field, outlooks: [Outlook], calendar: Calendar) -> List<Entry> {
     }
   })
 
+  prove every entry in entries { is_true_fate(entry.fate, entry.outlook, field, calendar) }
+  prove every entry in entries { is_well_booked(field, calendar, entry) }
   prove every at, plantings in seasons {
     every each in plantings {
       each.rank < entries.size and planting_in(entries[each.rank], at) == each
@@ -187,7 +227,8 @@ fn fate_of(rank: Size, waiting: Outlook, seasons: [List<Planting>]) -> Fate? {
 }
 
 fn unbooked_fate(waiting: Outlook, field: Field, calendar: Calendar) -> Fate {
-  claim result is not :sown(_)
+  proved require has_right_due_date(waiting, calendar) and has_right_sowings(waiting, calendar)
+  claim result is not :sown(_) and is_true_fate(result, waiting, field, calendar)
 
   if not waiting.is_due(calendar) { return :not_due }
   if waiting.sample.stock.spare() == 0 { return :unsown(:no_spare_seed) }
@@ -203,4 +244,35 @@ pub fn Entry.is_late(self, calendar: Calendar) -> Bool {
     :unsown(_) => true
     :not_due => false
   }
+}
+
+// The harm that calling a sample late has to warn of. One that isn't called late is still at its
+// threshold, with seed for a full stand, when it's sown or else when the next plan starts.
+pub proof fn no_loss_goes_unreported(bank: Bank, calendar: Calendar, entry: Entry) {
+  require make_plan(bank, calendar).entries.any(each => identical(each, entry))
+  require never_rises(entry.outlook.sample, calendar)
+  claim if entry.fate is :sown(booking) {
+    entry.is_late(calendar)
+      == (booking.sowing.is_short
+        or booking.sowing.germination < entry.outlook.sample.threshold * 100)
+  }
+
+  claim if entry.fate is not :sown(_)
+      and outlook.estimate_in(entry.outlook.sample, calendar, calendar.season_count())
+        is some(germination) {
+    entry.is_late(calendar) == outlook.is_below_threshold(entry.outlook.sample, germination)
+  }
+
+  prove is_well_booked(bank.field, calendar, entry)
+  prove is_true_fate(entry.fate, entry.outlook, bank.field, calendar)
+  prove entry.is_late(calendar) == misses_its_due_date(entry, calendar)
+
+  if entry.fate is :sown(booking) {
+    sowing.is_short_for_lack_of_seed(
+      booking.sowing, entry.outlook.sample.stock, entry.outlook.sample.stand,
+    )
+  }
+
+  season = if entry.fate is :sown(booking) { booking.season } else { calendar.season_count() }
+  outlook.is_below_from_due_date(entry.outlook, calendar, calendar.days_until(season))
 }

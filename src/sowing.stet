@@ -38,6 +38,13 @@ pub spec fn is_right_sowing(sown: Sowing, stock: Stock, stand: Stand) -> Bool {
     and not yields(sown.seeds, sown.germination, stand.survival, sown.expected_plants + 1)
 }
 
+// A planting is only short if all the spare seed couldn't give a full stand.
+pub proof fn is_short_for_lack_of_seed(sown: Sowing, stock: Stock, stand: Stand) {
+  require is_right_sowing(sown, stock, stand)
+  claim sown.is_short
+    == not yields(stock.seeds - stock.reserve, sown.germination, stand.survival, stand.plants)
+}
+
 // Returns none if all the spare seed isn't expected to give even one plant.
 pub fn sow(stock: Stock, stand: Stand, germination: Germination) -> Sowing? {
   claim (result is not none) == yields(stock.seeds - stock.reserve, germination, stand.survival, 1)
