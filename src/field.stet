@@ -18,6 +18,8 @@ pub data Field { plots: List<Plot>, cages: List<Cage> }
 
 // Puts the smallest first, so that a small planting leaves the large plots and cages for others.
 pub fn Field.new(plots: [Plot], cages: [Cage]) -> Field {
+  claim is_permutation(result.plots, plots) and is_permutation(result.cages, cages)
+
   Field { plots: plots.sorted_by(plot => plot.area()), cages: cages.sorted_by(cage => cage.area) }
 }
 
@@ -25,8 +27,24 @@ pub fn Field.has_plot_of(self, area: Area) -> Bool { @plots.any(plot => area <= 
 
 pub fn Plot.area(self) -> SquareMeters { SquareMeters.units(@width.units * @length.units) }
 
+// The plot holds the square centimeter that starts at (x, y).
+spec fn has_square(plot: Plot, x: Int, y: Int) -> Bool {
+  0 <= x - plot.x.units < plot.width.units and 0 <= y - plot.y.units < plot.length.units
+}
+
 // Plots that only share an edge don't overlap.
 pub fn Plot.overlaps(self, other: Plot) -> Bool {
+  claim result == any x: Int {
+    any y: Int { has_square(self, x, y) and has_square(other, x, y) }
+  }
+
+  spec first_x = max(@x.units, other.x.units)
+  spec first_y = max(@y.units, other.y.units)
+  prove if first_x < min((@x + @width).units, (other.x + other.width).units)
+      and first_y < min((@y + @length).units, (other.y + other.length).units) {
+    has_square(self, first_x, first_y) and has_square(other, first_x, first_y)
+  }
+
   @x < other.x + other.width
     and other.x < @x + @width
     and @y < other.y + other.length
@@ -53,14 +71,40 @@ pub spec fn is_on(point: Point, plot: Plot) -> Bool {
     and 0 <= point.y - plot.y.units <= plot.length.units
 }
 
+pub spec fn are_closer_than(a: Point, b: Point, centimeters: Int) -> Bool {
+  (a.x - b.x) * (a.x - b.x) + (a.y - b.y) * (a.y - b.y) < centimeters * centimeters
+}
+
 // If two plots aren't within a distance, then nor are any two plants on them.
 pub proof fn plants_are_apart(a: Plot, on_a: Point, b: Plot, on_b: Point, distance: Distance) {
   require is_on(on_a, a), is_on(on_b, b), not a.is_within(distance, b)
-  claim (on_a.x - on_b.x) * (on_a.x - on_b.x) + (on_a.y - on_b.y) * (on_a.y - on_b.y)
-    >= distance.units * distance.units
+  claim not are_closer_than(on_a, on_b, distance.units)
 
   square_is_larger(gap(a.x, a.width, b.x, b.width), on_a.x - on_b.x)
   square_is_larger(gap(a.y, a.length, b.y, b.length), on_a.y - on_b.y)
+}
+
+// If two plots are within a distance, then plants on them really could be.
+pub proof fn plants_could_be_close(a: Plot, b: Plot, distance: Distance) {
+  require a.is_within(distance, b)
+  claim any on_a: Point {
+    any on_b: Point {
+      is_on(on_a, a) and is_on(on_b, b) and are_closer_than(on_a, on_b, distance.units)
+    }
+  }
+
+  on_a = nearest_point(a, Point { x: b.x.units, y: b.y.units })
+  on_b = nearest_point(b, on_a)
+  prove (on_a.x - on_b.x).abs() == gap(a.x, a.width, b.x, b.width)
+  prove (on_a.y - on_b.y).abs() == gap(a.y, a.length, b.y, b.length)
+  prove is_on(on_a, a) and is_on(on_b, b) and are_closer_than(on_a, on_b, distance.units)
+}
+
+spec fn nearest_point(plot: Plot, to: Point) -> Point {
+  Point {
+    x: min(max(to.x, plot.x.units), plot.x.units + plot.width.units),
+    y: min(max(to.y, plot.y.units), plot.y.units + plot.length.units),
+  }
 }
 
 proof fn square_is_larger(small: Int, large: Int) {

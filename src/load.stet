@@ -44,6 +44,9 @@ data CageRow is Csv { cage: Text, area_m2: Area }
 data Species { row: SpeciesRow, crop: Crop }
 
 pub fn load(tables: Tables, start: Date) -> Bank {
+  // Otherwise the same ground could be booked twice, under two names.
+  claim if succeeds { are_separate(result.field.plots) }
+
   var species_names = Names("species"), sample_names = Names("sample"), samples = List<Sample>()
   species = load_species(tables.species, edit species_names)
 
@@ -115,9 +118,19 @@ fn TestRow.to_test(self, start: Date, place: Place) -> GerminationTest {
   GerminationTest { date: @date, tested: @tested, germinated: @germinated }
 }
 
+spec fn are_separate(plots: [Plot]) -> Bool {
+  every i, plot in plots {
+    every j, other in plots { i == j or not plot.overlaps(other) }
+  }
+}
+
 fn load_plots(source: Table) -> List<Plot> {
+  claim if succeeds { are_separate(result) }
+
   var names = Names("plot"), plots = List<Plot>()
   source.each_row<PlotRow>((row, place) => {
+    invariant are_separate(plots)
+
     names.add(row.plot, place)
     plot = Plot { name: row.plot, x: row.x_m, y: row.y_m, width: row.width_m, length: row.length_m }
     if plots.first_where(other => other.overlaps(plot)) is some(other) {

@@ -72,3 +72,29 @@ pub proof fn no_pollen_is_shared(a: Planting, b: Planting, day: Int) {
       and b.crop.pollinator is not :wind
   }
 }
+
+// The other side of that rule: a sample is only kept from a spot by one that has its plot or its
+// cage, or that really could pollinate it. Otherwise a rule that kept everything apart would be
+// safe, and would make every wait look fair.
+pub proof fn nothing_else_is_in_the_way(other: Planting, crop: Crop, plot: Plot, cage: Cage?) {
+  require is_in_the_way(other, crop, plot, cage), other.spot.plot.name != plot.name
+  require cage is none or cage?.name != other.spot.cage?.name
+  claim crop.species == other.crop.species
+    or crop.crosses_with.has(other.crop.species)
+    or other.crop.crosses_with.has(crop.species)
+  claim any day in crop.flowering.first..=crop.flowering.last {
+    other.crop.flowering.first <= day <= other.crop.flowering.last
+  }
+
+  claim plot.is_within(crop.isolation, other.spot.plot)
+    or plot.is_within(other.crop.isolation, other.spot.plot)
+  claim (cage is none and other.spot.cage is none)
+    or crop.pollinator is :wind
+    or other.crop.pollinator is :wind
+}
+
+pub proof fn no_plot_or_cage_is_shared(a: Planting, b: Planting) {
+  require can_grow_together(a, b)
+  claim a.spot.plot != b.spot.plot
+  claim a.spot.cage is none or a.spot.cage != b.spot.cage
+}
