@@ -1,0 +1,192 @@
+"""Runs the built program on a bank, and checks what it prints against the rules in NOTES.md.
+
+The program is free to choose plots and cages within those rules. Every other cell has one answer.
+"""
+import calendar
+import csv
+import itertools
+import os
+import re
+import subprocess
+import time
+from collections import defaultdict, namedtuple
+from datetime import date
+
+from model import Sample
+
+COLUMNS = dict(
+    species="species crosses_with pollinator isolation_m flowers_from flowers_to threshold"
+    " sigma_years plants survival area_m2",
+    samples="sample species seeds reserve threshold flowers_from flowers_to",
+    tests="sample date tested germinated",
+    plots="plot x_m y_m width_m length_m",
+    cages="cage area_m2",
+)
+
+Planting = namedtuple("Planting", "sample plot cage")
+
+
+def run(tables, start, seasons):
+    """Saves each table's rows in the folder "bank", and returns the Plan that's printed for it."""
+    os.makedirs("bank", exist_ok=True)
+    for name, rows in tables.items():
+        with open(f"bank/{name}.csv", "w", newline="") as file:
+            writer = csv.DictWriter(file, COLUMNS[name].split())
+            writer.writeheader()
+            writer.writerows(rows)
+
+    command = [os.environ["PROGRAM"], "bank", "--start", str(start), "--seasons", str(seasons)]
+    began = time.monotonic()
+    output = subprocess.run(command, check=True, stdout=subprocess.PIPE, text=True).stdout
+    seconds = time.monotonic() - began
+    (summary,), *sections = [section.splitlines() for section in output.split("\n\n")]
+    rows = {lines[0]: [re.split("  +", line) for line in lines[2:]] for lines in sections}
+    return Plan(tables, start, seasons, summary, rows, seconds)
+
+
+def anniversary(start, years):
+    year = start.year + years
+    return date(year, start.month, min(start.day, calendar.monthrange(year, start.month)[1]))
+
+
+def percent(germination):
+    return f"{germination // 10 / 10:.1f}%"
+
+
+def area(plot):
+    return plot["width_m"] * plot["length_m"]
+
+
+def gap(a, b, start, size):
+    return max(0, a[start] - b[start] - b[size], b[start] - a[start] - a[size])
+
+
+def are_rivals(a, b):
+    related = a.species in b.relatives or b.species in a.relatives
+    return related and max(a.flowers_from, b.flowers_from) <= min(a.flowers_to, b.flowers_to)
+
+
+def share_pollen(a, b):
+    if not are_rivals(a.sample, b.sample):
+        return False
+    if (a.cage or b.cage) and a.sample.pollinator == b.sample.pollinator == "insects":
+        return False
+    across, along = gap(a.plot, b.plot, "x_m", "width_m"), gap(a.plot, b.plot, "y_m", "length_m")
+    return across**2 + along**2 < max(a.sample.isolation_m, b.sample.isolation_m) ** 2
+
+
+def is_distinct(names):
+    return len(names) == len(set(names))
+
+
+def assert_same(printed, expected):
+    for pair in itertools.zip_longest(printed, expected):
+        assert pair[0] == pair[1], "printed {}, but expected {}".format(*pair)
+
+
+class Plan:
+    def __init__(self, tables, start, seasons, summary, sections, seconds):
+        self.summary, self.sections, self.seconds = summary, sections, seconds
+        self.plots = {row["plot"]: row for row in tables["plots"]}
+        self.cages = {row["cage"]: row for row in tables["cages"]}
+        *self.days, self.end = [anniversary(start, n).toordinal() for n in range(seasons + 1)]
+        self.titles = [f"Season {n + 1}, from {anniversary(start, n)}" for n in range(seasons)]
+
+        species = {row["species"]: row for row in tables["species"]}
+        tests = defaultdict(list)
+        for row in tables["tests"]:
+            tests[row["sample"]].append(row)
+        self.samples = {
+            row["sample"]: Sample(row, species[row["species"]], tests[row["sample"]], self.days[0])
+            for row in tables["samples"]
+        }
+        tested = [sample for sample in self.samples.values() if sample.is_tested]
+        self.ranked = sorted(tested, key=lambda sample: sample.urgency)
+
+        self.seasons = [[self.planting(*row) for row in sections[title]] for title in self.titles]
+        self.sown_in = {each.sample: n for n, season in enumerate(self.seasons) for each in season}
+
+    def planting(self, name, _species, plot, cage, *_):
+        return Planting(self.samples[name], self.plots[plot], cage != "-" and self.cages[cage])
+
+    def check(self):
+        assert len(self.sown_in) == sum(map(len, self.seasons)), "a sample is sown twice"
+        for title, day, plantings in zip(self.titles, self.days, self.seasons):
+            self.check_layout(plantings)
+            ranked = sorted(plantings, key=lambda each: each.sample.urgency)
+            assert_same(plantings, ranked)
+            for each, row in zip(plantings, self.sections[title]):
+                self.check_sowing(each.sample, day, row)
+        self.check_lists()
+
+    def check_layout(self, plantings):
+        """Rules 1 and 5."""
+        assert is_distinct([each.plot["plot"] for each in plantings])
+        assert is_distinct([each.cage["cage"] for each in plantings if each.cage])
+        for a, b in itertools.combinations(plantings, 2):
+            assert not share_pollen(a, b), f"{a.sample.sample} crosses with {b.sample.sample}"
+        for sample, plot, cage in plantings:
+            assert sample.area_m2 <= area(plot), sample.sample
+            assert not cage or sample.area_m2 <= cage["area_m2"], sample.sample
+
+    def check_sowing(self, sample, day, row):
+        """Rules 2 and 3."""
+        seeds = int(row[5])
+        plants = sample.plants_from(seeds, day)
+        is_short = plants < sample.plants
+        assert sample.seeds - seeds >= sample.reserve, f"takes the reserve: {row}"
+        assert sample.plants_from(seeds - 1, day) < sample.plants, f"wastes seed: {row}"
+        assert not is_short or seeds == sample.spare, f"sows too little: {row}"
+        assert plants >= 1 and sample.due <= self.end, f"shouldn't be sown: {row}"
+
+        is_late = is_short or sample.germination(day) < sample.threshold * 100
+        notes = ", ".join(["late"] * is_late + [f"short of {sample.plants} plants"] * is_short)
+        first, last = [date.fromordinal(day + n - 1) for n in (sample.flowers_from, sample.flowers_to)]
+        expected = [percent(sample.germination(day)), str(seeds), str(plants), f"{first} to {last}"]
+        expected += [self.due_text(sample)] + [notes] * is_late
+        assert row[1] == sample.species and row[4:] == expected, (row, expected)
+
+    def check_lists(self):
+        """Rule 6."""
+        late, not_due, in_time = [], [], 0
+        for sample in self.ranked:
+            season = self.sown_in.get(sample)
+            if sample.due > self.end:
+                not_due.append(self.outlook(sample))
+            elif season is None:
+                late.append(self.outlook(sample) + [f"not sown: {self.obstacle(sample)}"])
+            elif sample.due <= self.days[season]:
+                late.append(self.outlook(sample) + [f"sown in season {season + 1}"])
+            else:
+                in_time += 1
+        untested = sorted([s.sample, s.species] for s in self.samples.values() if not s.is_tested)
+
+        lists = {"Not due in these seasons": not_due, "Untested, and so not planned": untested}
+        lists = {"Reached too late": late} | {title: rows for title, rows in lists.items() if rows}
+        assert_same(self.sections, self.titles + list(lists))
+        for title, rows in lists.items():
+            assert_same(self.sections[title], rows)
+        assert self.summary == (
+            f"{len(self.samples):,} sample{'s' * (len(self.samples) != 1)}: {in_time:,} sown in time,"
+            f" {len(late):,} too late, {len(not_due):,} not due, {len(untested):,} untested"
+        ), self.summary
+
+    def due_text(self, sample):
+        if sample.due > date.max.toordinal():
+            return "after 9999"
+        return "already" if sample.due == self.days[0] else str(date.fromordinal(sample.due))
+
+    def outlook(self, sample):
+        is_weak = sample.germination(sample.due) < sample.threshold * 100
+        cause = "germination" if is_weak else "seed count"
+        today = percent(sample.germination(self.days[0]))
+        return [sample.sample, sample.species, today, self.due_text(sample), cause]
+
+    def obstacle(self, sample):
+        if sample.spare <= 0:
+            return "no seed above the reserve"
+        if sample.plants_from(sample.spare, self.days[0]) < 1:
+            return "the spare seed wouldn't give one plant"
+        if not any(sample.area_m2 <= area(plot) for plot in self.plots.values()):
+            return "no plot is large enough"
+        return "more urgent samples take the room"
