@@ -1,5 +1,5 @@
 #!/usr/bin/env python3
-"""Plans a made-up national bank with the built program, and checks what it prints against the rules.
+"""Plans a made-up national bank with the built program, and checks the plan against the rules.
 
 usage: national.py [SAMPLES PLOTS CAGES SPECIES]
 """

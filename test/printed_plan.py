@@ -84,6 +84,29 @@ def assert_same(printed, expected):
         assert pair[0] == pair[1], "printed {}, but expected {}".format(*pair)
 
 
+class Ground:
+    """One season's plantings so far, and the plots and cages that they leave free."""
+
+    def __init__(self, plots, cages):
+        self.plots, self.cages, self.plantings = dict(plots), dict(cages), []
+
+    def add(self, planting):
+        self.plantings.append(planting)
+        del self.plots[planting.plot["plot"]]
+        if planting.cage:
+            del self.cages[planting.cage["cage"]]
+
+    def has_spot(self, sample):
+        plots = [plot for plot in self.plots.values() if sample.area_m2 <= area(plot)]
+        cages = [None] + [cage for cage in self.cages.values() if sample.area_m2 <= cage["area_m2"]]
+        rivals = plots and [each for each in self.plantings if are_rivals(each.sample, sample)]
+        return any(
+            not any(share_pollen(Planting(sample, plot, cage), rival) for rival in rivals)
+            for plot in plots
+            for cage in cages[:2]  # One cage that fits is as good as another.
+        )
+
+
 class Plan:
     def __init__(self, tables, start, seasons, summary, sections, seconds):
         self.summary, self.sections, self.seconds = summary, sections, seconds
@@ -117,6 +140,8 @@ class Plan:
             assert_same(plantings, ranked)
             for each, row in zip(plantings, self.sections[title]):
                 self.check_sowing(each.sample, day, row)
+        for season in range(len(self.seasons)):
+            self.check_waiting(season)
         self.check_lists()
 
     def check_layout(self, plantings):
@@ -141,10 +166,22 @@ class Plan:
 
         is_late = is_short or sample.germination(day) < sample.threshold * 100
         notes = ", ".join(["late"] * is_late + [f"short of {sample.plants} plants"] * is_short)
-        first, last = [date.fromordinal(day + n - 1) for n in (sample.flowers_from, sample.flowers_to)]
+        first = date.fromordinal(day + sample.flowers_from - 1)
+        last = date.fromordinal(day + sample.flowers_to - 1)
         expected = [percent(sample.germination(day)), str(seeds), str(plants), f"{first} to {last}"]
         expected += [self.due_text(sample)] + [notes] * is_late
         assert row[1] == sample.species and row[4:] == expected, (row, expected)
+
+    def check_waiting(self, season):
+        """Rule 4: with only the more urgent samples planted, one that waits has nowhere to go."""
+        planted = {each.sample: each for each in self.seasons[season]}
+        ground = Ground(self.plots, self.cages)
+        for sample in self.ranked:
+            if sample in planted:
+                ground.add(planted[sample])
+            elif sample.due <= self.end and self.sown_in.get(sample, season) >= season:
+                if sample.plants_from(sample.spare, self.days[season]) >= 1:
+                    assert not ground.has_spot(sample), f"{sample.sample} waits needlessly"
 
     def check_lists(self):
         """Rule 6."""
@@ -167,8 +204,8 @@ class Plan:
         for title, rows in lists.items():
             assert_same(self.sections[title], rows)
         assert self.summary == (
-            f"{len(self.samples):,} sample{'s' * (len(self.samples) != 1)}: {in_time:,} sown in time,"
-            f" {len(late):,} too late, {len(not_due):,} not due, {len(untested):,} untested"
+            f"{len(self.samples):,} sample{'s' * (len(self.samples) != 1)}: {in_time:,} sown in"
+            f" time, {len(late):,} too late, {len(not_due):,} not due, {len(untested):,} untested"
         ), self.summary
 
     def due_text(self, sample):
