@@ -43,5 +43,6 @@
   day elsewhere.
 - Names match whatever their case. An unknown or repeated name, overlapping plots, and a test that's
   dated after `--start` are mistakes, and the first mistake stops the run.
+- A cage can't be named `-`, since the plan prints that for a planting in the open.
 - Lengths have at most two decimal places. Numbers far beyond any real bank's, such as over a billion
   seeds in a sample, are refused with the allowed range.

@@ -13,6 +13,9 @@ pub data Plot { name: Text, x: Coordinate, y: Coordinate, width: Side, length: S
 
 pub data Cage { name: Text, area: Area }
 
+// What the plan prints for a planting that's in the open.
+pub const no_cage = "-"
+
 // The planner tries plots and cages in the order of these lists.
 pub data Field { plots: List<Plot>, cages: List<Cage> }
 

@@ -2,7 +2,7 @@
 import csv { Csv }
 import time { Date }
 import ./bank { Bank, Sample }
-import ./field { Area, Cage, Coordinate, Distance, Field, Plot, Side }
+import ./field { Area, Cage, Coordinate, Distance, Field, Plot, Side, no_cage }
 import ./planting { Crop, Day, Flowering, Pollinator }
 import ./sowing { Percent, PlantCount, SeedCount, Stand, Stock }
 import ./tables { Names, Place, Table }
@@ -147,6 +147,10 @@ fn load_cages(source: Table) -> List<Cage> {
   var names = Names("cage"), cages = List<Cage>()
   source.each_row<CageRow>((row, place) => {
     names.add(row.cage, place)
+    if row.cage == no_cage {
+      fail place.mistake("a cage can't be named \"{no_cage}\", which means no cage in the plan")
+    }
+
     cages.push(Cage { name: row.cage, area: row.area_m2 })
   })
 

@@ -108,3 +108,9 @@ test "damaged input is refused or planned, and never crashes" (
   bank = load_with(file, damaged.utf8_lossy()) catch _ { return }
   _ = plan.make_plan(bank, fixtures.three_seasons())
 }
+
+test "a cage can't have the name that the plan prints for no cage" {
+  expect mistake_after(:cages, each("-,5", " - ,5"))
+    == `cages, line 3: a cage can't be named "-", which means no cage in the plan`
+  expect mistake_after(:cages, "-1,5") == "no mistake"
+}

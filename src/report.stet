@@ -1,6 +1,7 @@
 // Writes a plan for the curator to read.
 import unicode { Align }
 import ./calendar { Calendar }
+import ./field { no_cage }
 import ./outlook { Cause, Outlook }
 import ./plan { Booking, Entry, Obstacle, Plan }
 import ./sowing { Germination }
@@ -63,7 +64,7 @@ fn booking_row(entry: Entry, booking: Booking, calendar: Calendar) -> List<Text>
     sample.name,
     sample.species,
     booking.planting.spot.plot.name,
-    booking.planting.spot.cage?.name else "-",
+    booking.planting.spot.cage?.name else no_cage,
     percent(booking.sowing.germination),
     "{booking.sowing.seeds}",
     "{booking.sowing.expected_plants}",
