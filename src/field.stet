@@ -100,6 +100,8 @@ pub proof fn plants_could_be_close(a: Plot, b: Plot, distance: Distance) {
   on_b = nearest_point(b, on_a)
   prove (on_a.x - on_b.x).abs() == gap(a.x, a.width, b.x, b.width)
   prove (on_a.y - on_b.y).abs() == gap(a.y, a.length, b.y, b.length)
+
+  // These two points are the ones that the claim promises.
   prove is_on(on_a, a) and is_on(on_b, b) and are_closer_than(on_a, on_b, distance.units)
 }
 

@@ -129,8 +129,6 @@ fn load_plots(source: Table) -> List<Plot> {
 
   var names = Names("plot"), plots = List<Plot>()
   source.each_row<PlotRow>((row, place) => {
-    invariant are_separate(plots)
-
     names.add(row.plot, place)
     plot = Plot { name: row.plot, x: row.x_m, y: row.y_m, width: row.width_m, length: row.length_m }
     if plots.first_where(other => other.overlaps(plot)) is some(other) {

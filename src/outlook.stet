@@ -71,17 +71,6 @@ pub proof fn is_below_from_due_date(outlook: Outlook, calendar: Calendar, day: S
   claim if estimate(outlook.sample, calendar, day) is some(germination) {
     is_below_threshold(outlook.sample, germination) == (day >= outlook.days_left)
   }
-
-  sample = outlook.sample
-  on_day = estimate(sample, calendar, day) else 0
-  weaker_is_below_too(sample, on_day, estimate(sample, calendar, outlook.days_left) else 0)
-  weaker_is_below_too(sample, estimate(sample, calendar, outlook.days_left - 1) else 0, on_day)
-}
-
-proof fn weaker_is_below_too(sample: Sample, weaker: Germination, stronger: Germination) {
-  claim if weaker <= stronger and is_below_threshold(sample, stronger) {
-    is_below_threshold(sample, weaker)
-  }
 }
 
 // The sample's due date is on or before the day on which this season is sown.

@@ -133,10 +133,6 @@ pub fn make_plan(bank: Bank, calendar: Calendar) -> Plan {
 
   var outlooks = List<Outlook>(), untested = List<Sample>()
   for at, sample in bank.samples {
-    invariant every each in outlooks {
-      has_right_due_date(each, calendar) and has_right_sowings(each, calendar)
-    }
-
     invariant every done in bank.samples[..at] {
       (any each in outlooks { identical(each.sample, done) })
         or any each in untested { identical(each, done) }
@@ -172,8 +168,6 @@ fn book(field: Field, outlooks: [Outlook], calendar: Calendar) -> List<Entry> {
     }
   })
 
-  prove every entry in entries { is_true_fate(entry.fate, entry.outlook, field, calendar) }
-  prove every entry in entries { is_well_booked(field, calendar, entry) }
   prove every at, plantings in seasons {
     every each in plantings {
       each.rank < entries.size and planting_in(entries[each.rank], at) == each

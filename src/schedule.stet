@@ -58,6 +58,8 @@ pub fn schedule(field: Field, requests: [Request], season_count: Size) -> List<L
 
     // Adding a season leaves the earlier ones as they were.
     invariant every earlier in 0..at { is_allowed(field, requests, seasons, earlier) }
+
+    // Nor does it make an earlier wait unfair.
     invariant every earlier in 0..at { is_fair(field, requests, seasons, earlier) }
 
     plantings = season.fill(field, waiting(field, requests, is_sown, at))

@@ -56,6 +56,8 @@ pub fn Forecast.days_until_below(self, start: Date, limit: Germination) -> Int {
   while @germination(start, high) >= limit { high *= 2 }
   while low < high {
     invariant 0 <= low <= high and @germination(start, high) < limit
+
+    // So the search ends where the limit is crossed, whatever the floats do in between.
     invariant low == 0 or @germination(start, low - 1) >= limit
 
     middle = low + (high - low) / 2
