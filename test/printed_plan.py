@@ -136,8 +136,8 @@ class Plan:
         assert len(self.sown_in) == sum(map(len, self.seasons)), "a sample is sown twice"
         for title, day, plantings in zip(self.titles, self.days, self.seasons):
             self.check_layout(plantings)
-            ranked = sorted(plantings, key=lambda each: each.sample.urgency)
-            assert_same(plantings, ranked)
+            urgencies = [each.sample.urgency for each in plantings]
+            assert_same(urgencies, sorted(urgencies))
             for each, row in zip(plantings, self.sections[title]):
                 self.check_sowing(each.sample, day, row)
         for season in range(len(self.seasons)):
