@@ -31,6 +31,10 @@
 - A sample is in time if its season starts before its due date.
 - A sample with no germination test is listed as untested, and isn't planned.
 - Tests on one date count as one. Tests from before a sample's best result don't affect its trend.
+  Of equally good results, the earliest counts as the best.
+- Estimates are rounded to the nearest 0.01% before they're used, and are printed rounded down.
+- "More urgent samples take the room" is about the seasons that a sample's seed lasts for. A later
+  season may have room, but too late for it to give a plant.
 - A test in which every seed germinated counts as if half a seed had failed. A sample whose latest
   test had no germination is taken to be dead.
 - Distance is measured between plots' nearest edges, and exactly the isolation distance is enough.

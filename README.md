@@ -47,22 +47,50 @@ below, and any others are ignored. Only the cells marked * may be blank.
   that would take some of the reserve, only the spare seed is sown, and the planting is marked short.
 
 ## What's proved
-These hold for every plan that's made from the tables as they were read.
-- Two samples that can cross, and are in flower on the same day of a season, are at least the longer
-  of their isolation distances apart, unless both are insect-pollinated and one is caged.
-- No sample is sown twice, and no sowing takes any of its reserve.
-- A sowing is the fewest seeds that are expected to give the needed plants at the estimated
-  germination, or else it's all the spare seed and is marked short.
-- No plot or cage is booked twice in a season, or is too small for its planting.
-- If a sample is offered for a season and has to wait, it would have no spot there even with every
-  less urgent sample taken out, and the more urgent ones left where they are.
-- Every sample is in the plan, and those with an estimate are ranked by their due dates.
+These hold for every plan that's made from the tables as they were read. They take the germination
+estimate and a plot's area as given, and stop at the plan, before it's printed. They don't say that a
+run finishes.
+- **Isolation.** Two samples that can cross, and are in flower on the same day of a season, are at
+  least the longer of their isolation distances apart, unless both are insect-pollinated and one is
+  caged. No two seasons share a date.
+- **Ground.** No plot or cage is booked twice in a season, or is too small for its planting, and no
+  two plots overlap.
+- **Seeds.** No sample is sown twice, and no sowing takes any of its reserve. A sowing is the fewest
+  seeds that are expected to give the needed plants, at the estimate for the season in which it's
+  sown, or else it's all the spare seed and is marked short. Its count of expected plants is right,
+  and is at least one.
+- **Due dates.** On its due date a sample is below its threshold, or has too little spare seed for a
+  full stand, and the plan says which. Unless it's due already, neither is so on the day before.
+- **Order.** Samples are ranked by due date, then by germination on the plan's first day, and then by
+  name.
+- **Waiting.** A sample that can't wait for the season after the plan is considered for every season,
+  until it's sown or its spare seed wouldn't give one plant. If it has to wait, it would have no spot
+  there even with every less urgent sample taken out, and the more urgent ones left where they are.
+  Only a planting that has the plot or the cage, or that could cross with it there, counts as being
+  in its way.
+- **Nothing is overlooked.** Every sample is in the plan. It's called untested exactly when it has no
+  test, not due exactly when it can wait for the season after the plan, and late exactly when it's
+  due and isn't sown before its due date. The reason that's given for leaving it unsown is true.
+
+One more result is proved only on the condition that a sample's estimate never rises with time. The
+due date is then the first day below the threshold, and a tested sample is called late exactly when
+it's below its threshold, or too low on seed, on the day that it's sown. For one that isn't sown,
+that's the day that the season after the plan starts.
 
 ## What's only tested
-Reading the tables, the germination estimates and due dates, which seasons a sample is offered for,
-that seasons don't overlap, which samples are called late, and the printed report. Schedules are also
-compared with a plain model, and test/national.py checks the printed plan for 100,000 samples.
-Arithmetic and indexes that the compiler can't prove safe are checked at run time.
+- The germination estimate, which uses floats, and that it never rises. It hasn't been compared with
+  a real bank's data.
+- Reading the tables, including that no name is listed twice, and working out a plot's area.
+- Choosing the smallest plot and cage, sparing the cages, and moving a planting to make room.
+  Schedules are also compared with a plain model.
+- The printed report, and the exit codes.
 
-That bank takes about 2 seconds. One with 500,000 samples and 2,000 plots takes about 25 seconds and
-700 MB.
+test/small_banks.py runs the built program on 1,000 small banks, and test/national.py on one with
+100,000 samples. Both check the printed plan against all six rules in NOTES.md, and its figures, dates
+and lists against a second version of the aging model, in test/model.py.
+
+Arithmetic and indexes that the compiler can't prove safe are checked at run time. So are an
+estimate's range and the flowering dates. A failure there stops the run before any plan is printed.
+
+The bank with 100,000 samples takes about 2 seconds. One with 500,000 samples and 2,000 plots takes
+about 25 seconds and 700 MB.
