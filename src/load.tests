@@ -114,3 +114,14 @@ test "a cage can't have the name that the plan prints for no cage" {
     == `cages, line 3: a cage can't be named "-", which means no cage in the plan`
   expect mistake_after(:cages, "-1,5") == "no mistake"
 }
+
+test "what can't be seen doesn't make a name another name" {
+  expect mistake_after(:samples, "A1\u{200e},onion,900,500,,,,")
+    == "samples, line 5: the sample \"A1\u{200e}\" is listed twice"
+  expect mistake_after(:plots, "north\u{200b},50,50,1,1")
+    == "plots, line 3: the plot \"north\u{200b}\" is listed twice"
+  expect mistake_after(:cages, each("-\u{a0},5", "\u{200e}-,5"))
+    == `cages, line 3: a cage can't be named "-", which means no cage in the plan`
+  expect mistake_after(:cages, "\u{200e},5") == "cages, line 3: the cage has no name"
+  expect mistake_after(:tests, "\u{feff}A1,2020-01-01,5,5") == "no mistake"
+}
