@@ -1,3 +1,4 @@
+import unicode
 import ./fixtures { start }
 import ./tables { BadInput }
 import ./plan
@@ -124,4 +125,56 @@ test "what can't be seen doesn't make a name another name" {
     == `cages, line 3: a cage can't be named "-", which means no cage in the plan`
   expect mistake_after(:cages, "\u{200e},5") == "cages, line 3: the cage has no name"
   expect mistake_after(:tests, "\u{feff}A1,2020-01-01,5,5") == "no mistake"
+}
+
+// What a name may be made of, once it has been typed or pasted.
+table Piece   | text: Str {
+  small       | "a"
+  capital     | "A"
+  dash        | "-"
+  space       | " "
+  hard_space  | "\u{a0}"
+  wide_space  | "\u{3000}"
+  empty_space | "\u{200b}"
+  joiner      | "\u{200d}"
+  direction   | "\u{200e}"
+  order_mark  | "\u{feff}"
+}
+
+type Typed = List<Piece> where it.size <= 4
+
+fn text_of(name: Typed) -> Text { name.map(piece => piece.text).join("") }
+
+// Returns the words that a reader sees when a table prints this name.
+fn as_seen(name: Text) -> Text {
+  var seen = ""
+  for char in unicode.format_table([[name]], []).chars {
+    if unicode.char_width(char) > 0 { seen.push_char(char) }
+  }
+
+  unicode.words(seen).join(" ").lower_ascii()
+}
+
+fn with_names(file: File, a: Text, b: Text) -> Text {
+  rest = match file {
+    :species => [",,wind,1,1,1,1,1,1,1,1", ",,wind,1,1,1,1,1,1,1,1"]
+    :samples => [",onion,1,1,,,,", ",onion,1,1,,,,"]
+    :plots => [",50,50,1,1", ",60,60,1,1"]
+    :cages => [",5", ",5"]
+    :tests => panic("a test has no name of its own")
+  }
+
+  "{file.text}{a}{rest[0]}\n{b}{rest[1]}\n"
+}
+
+test "two names are accepted exactly when a reader of the plan can tell what each one means" (
+  first: Typed,
+  second: Typed,
+) {
+  file = each(File.species, File.samples, File.plots, File.cages)
+  a = text_of(first)
+  b = text_of(second)
+  is_clear = as_seen(a) != as_seen(b)
+    and [a, b].all(name => as_seen(name) != "" and (file != :cages or as_seen(name) != no_cage))
+  expect (mistake_in(file, with_names(file, a, b)) == "no mistake") == is_clear
 }
