@@ -45,8 +45,10 @@
 - Once a season has turned a sample away, its more urgent plantings are no longer moved to make room.
 - "Germ." is the estimate for that season's first day in a season's table, and for the plan's first
   day elsewhere.
-- Names match whatever their case. An unknown or repeated name, overlapping plots, and a test that's
-  dated after `--start` are mistakes, and the first mistake stops the run.
+- Names match whatever their case, their invisible characters, and the kind and number of spaces
+  between their words. Letters of different alphabets are different, however alike they look.
+- An unknown or repeated name, overlapping plots, and a test that's dated after `--start` are
+  mistakes, and the first mistake stops the run.
 - A cage can't be named `-`, since the plan prints that for a planting in the open.
 - Lengths have at most two decimal places. Numbers far beyond any real bank's, such as over a billion
   seeds in a sample, are refused with the allowed range.

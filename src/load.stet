@@ -5,7 +5,7 @@ import ./bank { Bank, Sample }
 import ./field { Area, Cage, Coordinate, Distance, Field, Plot, Side, no_cage }
 import ./planting { Crop, Day, Flowering, Pollinator }
 import ./sowing { Percent, PlantCount, SeedCount, Stand, Stock }
-import ./tables { Names, Place, Table }
+import ./tables { Names, Place, Table, name_key }
 import ./viability { GerminationTest, Sigma }
 
 pub data Tables { species: Table, samples: Table, tests: Table, plots: Table, cages: Table }
@@ -68,7 +68,7 @@ fn load_species(source: Table, edit names: Names) -> List<Species> {
 
   var species = List<Species>()
   source.each_row<SpeciesRow>((row, place) => {
-    relatives = (row.crosses_with else "").split(';').filter(name => not name.is_blank())
+    relatives = (row.crosses_with else "").split(';').filter(name => name_key(name) != "")
     crop = Crop {
       species: species.size,
       crosses_with: relatives.map(name => names.number_of(name.trim(), place)),
@@ -145,7 +145,7 @@ fn load_cages(source: Table) -> List<Cage> {
   var names = Names("cage"), cages = List<Cage>()
   source.each_row<CageRow>((row, place) => {
     names.add(row.cage, place)
-    if row.cage == no_cage {
+    if name_key(row.cage) == no_cage {
       fail place.mistake("a cage can't be named \"{no_cage}\", which means no cage in the plan")
     }
 

@@ -124,6 +124,7 @@ test "what can't be seen doesn't make a name another name" {
   expect mistake_after(:cages, each("-\u{a0},5", "\u{200e}-,5"))
     == `cages, line 3: a cage can't be named "-", which means no cage in the plan`
   expect mistake_after(:cages, "\u{200e},5") == "cages, line 3: the cage has no name"
+  expect mistake_after(:species, "Leek,Onion;\u{a0},wind,1,1,1,1,1,1,1,1") == "no mistake"
   expect mistake_after(:tests, "\u{feff}A1,2020-01-01,5,5") == "no mistake"
 }
 

@@ -39,18 +39,25 @@ pub fn Table.each_row<T: csv.Csv + Owned>(self, handle: fn(T, Place) fails BadIn
 
 fn Table.place(self, line: Int) -> Place { Place { file: @file, line } }
 
-// The names in one file, numbered from 0. Case and surrounding spaces don't count.
+// Names that print alike have to mean the same thing, so a key leaves out case, invisible
+// characters, and the kind and number of spaces.
+pub fn name_key(name: Str) -> Text {
+  visible = unicode.split_where(name, char => unicode.is_default_ignorable(char)).join("")
+  unicode.name_key(unicode.words(visible).join(" "))
+}
+
+// The names in one file, numbered from 0.
 pub type Names { kind: Text, numbers: Map<Text, Size> }
 
 pub fn Names.new(kind: Str) -> Names { Names { kind, numbers: Map() } }
 
 pub fn Names.add(edit self, name: Str, place: Place) {
-  key = unicode.name_key(name)
+  key = name_key(name)
   if key.is_empty() { fail place.mistake("the {@kind} has no name") }
   if @numbers.has(key) { fail place.mistake("the {@kind} \"{name}\" is listed twice") }
   @numbers[key] = @numbers.size
 }
 
 pub fn Names.number_of(self, name: Str, place: Place) -> Size {
-  @numbers.get(unicode.name_key(name)) else fail place.mistake("there's no {@kind} \"{name}\"")
+  @numbers.get(name_key(name)) else fail place.mistake("there's no {@kind} \"{name}\"")
 }
