@@ -26,7 +26,7 @@ COLUMNS = dict(
 Planting = namedtuple("Planting", "sample plot cage")
 
 
-def run(tables, start, seasons):
+def run(tables, start, seasons, max_seconds=None):
     """Saves each table's rows in the folder "bank", and returns the Plan that's printed for it."""
     os.makedirs("bank", exist_ok=True)
     for name, rows in tables.items():
@@ -37,7 +37,7 @@ def run(tables, start, seasons):
 
     command = [os.environ["PROGRAM"], "bank", "--start", str(start), "--seasons", str(seasons)]
     began = time.monotonic()
-    output = subprocess.run(command, check=True, stdout=subprocess.PIPE, text=True).stdout
+    output = subprocess.check_output(command, text=True, timeout=max_seconds)
     seconds = time.monotonic() - began
     (summary,), *sections = [section.splitlines() for section in output.split("\n\n")]
     rows = {lines[0]: [re.split("  +", line) for line in lines[2:]] for lines in sections}
