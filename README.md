@@ -92,5 +92,7 @@ and lists against a second version of the aging model, in test/model.py.
 Arithmetic and indexes that the compiler can't prove safe are checked at run time. So are an
 estimate's range and the flowering dates. A failure there stops the run before any plan is printed.
 
-The bank with 100,000 samples takes about 2 seconds. One with 500,000 samples and 2,000 plots takes
-about 25 seconds and 700 MB.
+The bank with 100,000 samples takes about a second. One with 500,000 samples and 2,000 plots takes
+about 10 seconds and 700 MB. Banks with few species are the hardest to fit in, and test/few_species.py
+times a dozen of them. With 30,000 samples, most take a few seconds. The slowest that were found took
+20 seconds on 2,000 plots, and a minute on 5,000.

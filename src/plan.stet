@@ -2,13 +2,14 @@
 import ./bank { Bank, Sample }
 import ./calendar { Calendar }
 import ./field { Field }
+import ./layout { is_usable }
 import ./outlook {
   Outlook, can_give, is_due_by, never_rises, has_right_due_date, has_right_sowings, is_right_for,
   wants_a_spot,
 }
 import ./planting { Crop, Planting, can_grow_together }
 import ./schedule { Request, is_planted }
-import ./season { is_crowded_out, is_usable }
+import ./season { is_crowded_out }
 import ./sowing { Sowing }
 
 // `entries` are most urgent first, so a planting's rank is its sample's place among them.

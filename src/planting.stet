@@ -38,9 +38,15 @@ pub fn Crop.is_rival(self, other: Crop) -> Bool {
 
 // Says whether a crop on this plot, with or without a cage, is safe from a rival.
 pub fn Crop.is_isolated(self, plot: Plot, is_caged: Bool, rival: Planting) -> Bool {
+  not @needs_distance(is_caged, rival)
+    or not plot.is_within(max(@isolation, rival.crop.isolation), rival.spot.plot)
+}
+
+// Says whether it matters how far a crop is from a rival.
+pub fn Crop.needs_distance(self, is_caged: Bool, rival: Planting) -> Bool {
   cages_work = @pollinator is :insects and rival.crop.pollinator is :insects
-  if cages_work and (is_caged or rival.spot.cage is not none) { return true }
-  not plot.is_within(max(@isolation, rival.crop.isolation), rival.spot.plot)
+  if cages_work and (is_caged or rival.spot.cage is not none) { return false }
+  max(@isolation, rival.crop.isolation) > 0
 }
 
 pub spec fn is_large_enough(plot: Plot, cage: Cage?, crop: Crop) -> Bool {

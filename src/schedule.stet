@@ -1,7 +1,8 @@
 // Spreads samples over the coming seasons, each as early as the more urgent ones allow.
 import ./field { Field }
+import ./layout { is_sound }
 import ./planting { Crop, Planting }
-import ./season { Candidate, is_crowded_out, is_sound }
+import ./season { Candidate, is_crowded_out }
 
 // A sample that can be sown in any of the first `sowable_seasons`. Its rank is its place in a list.
 pub data Request { crop: Crop, sowable_seasons: Size }

@@ -84,11 +84,7 @@ fn model_choices(ground: Field, others: [Planting], rank: Size, crop: Crop) -> L
   choices.filter(choice => not others.any(other => model_conflict(choice, other)))
 }
 
-test "by a plain model, every planting is safe and no sample waits that had a spot" (
-  plot_sizes: List<Few>,
-  cage_sizes: List<Few>,
-  drawn: List<Drawn>,
-) {
+fn field_of(plot_sizes: [Few], cage_sizes: [Few]) -> Field {
   plots = List.filled_by(min(plot_sizes.size, 6), i => {
     plot_at(field.Meters.units(i * 2500), field.Meters.units((1 + plot_sizes[i]) * 100))
   })
@@ -97,7 +93,15 @@ test "by a plain model, every planting is safe and no sample waits that had a sp
     Cage { name: "cage{i}", area: field.SquareMeters.units((1 + cage_sizes[i]) * 100_000) }
   })
 
-  ground = Field(plots, cages)
+  Field(plots, cages)
+}
+
+test "by a plain model, every planting is safe and no sample waits that had a spot" (
+  plot_sizes: List<Few>,
+  cage_sizes: List<Few>,
+  drawn: List<Drawn>,
+) {
+  ground = field_of(plot_sizes, cage_sizes)
   requests = drawn.map(each => each.request())
 
   var sown = Set<Int>()
@@ -112,6 +116,26 @@ test "by a plain model, every planting is safe and no sample waits that had a sp
       if sown.has(rank) or at >= left.sowable_seasons { continue }
       more_urgent = plantings.filter(other => other.rank < rank)
       expect model_choices(ground, more_urgent, rank, left.crop).is_empty()
+    }
+  }
+}
+
+test "by a plain model, no single move had room for the first sample that's turned away" (
+  plot_sizes: List<Few>,
+  cage_sizes: List<Few>,
+  drawn: List<Drawn>,
+) {
+  ground = field_of(plot_sizes, cage_sizes)
+  crops = drawn.map(each => each.request().crop).filter(crop => ground.has_plot_of(crop.area))
+  plantings = schedule(ground, crops.map(crop => Request { crop, sowable_seasons: 1 }), 1)[0]
+
+  var rank = 0
+  while plantings.get(rank)?.rank == rank { rank += 1 }
+  crop = crops.get(rank) else return
+  for mover in plantings[..rank] {
+    others = plantings[..rank].filter(other => other.rank != mover.rank)
+    for added in model_choices(ground, others, rank, crop) {
+      expect model_choices(ground, others + [added], mover.rank, mover.crop).is_empty()
     }
   }
 }

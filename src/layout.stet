@@ -1,0 +1,193 @@
+// One season's plantings, indexed so that a free spot is quick to find among thousands of them.
+import ./field { Cage, Coordinate, Field, Plot }
+import ./planting { Crop, Planting, Spot, can_grow_together, is_large_enough }
+
+// Every planting is on one of the field's plots, has enough ground, and is in no other's way.
+pub spec fn is_sound(field: Field, plantings: [Planting]) -> Bool {
+  (every each in plantings { is_usable(field, each.spot, each.crop) }) and every i, a in plantings {
+    every j, b in plantings { i == j or can_grow_together(a, b) }
+  }
+}
+
+pub spec fn is_usable(field: Field, spot: Spot, crop: Crop) -> Bool {
+  field.plots.has(spot.plot)
+    and (if spot.cage is some(cage) { field.cages.has(cage) } else { true })
+    and is_large_enough(spot.plot, spot.cage, crop)
+}
+
+pub type Layout {
+  pub readonly field: read Field,
+  pub readonly plantings: List<Planting>,
+  is_plot_taken: List<Bool>,
+  is_cage_taken: List<Bool>,
+  by_place: List<Placed>,  // so that plantings which are close in the field tend to be close here
+}
+  claim is_sound(@field, @plantings)
+  claim @is_plot_taken.size == @field.plots.size
+    and every i, plot in @field.plots { @is_plot_taken[i] == uses_plot(@plantings, plot) }
+  claim @is_cage_taken.size == @field.cages.size
+    and every i, cage in @field.cages { @is_cage_taken[i] == uses_cage(@plantings, cage) }
+  claim every each in @by_place { each.at < @plantings.size }
+  claim every at in 0..@plantings.size {
+    any each in @by_place { each.at == at }
+  }
+
+// `at` is a position in the list of plantings.
+data Placed { place: Int, at: Size }
+
+pub spec fn uses_plot(plantings: [Planting], plot: Plot) -> Bool {
+  any each in plantings { each.spot.plot.name == plot.name }
+}
+
+spec fn uses_cage(plantings: [Planting], cage: Cage) -> Bool {
+  any each in plantings { each.spot.cage?.name == cage.name }
+}
+
+pub fn Layout.new(field: Field, take plantings: List<Planting>) -> Layout {
+  proved require is_sound(field, plantings)
+  claim result.field == field and result.plantings == old plantings
+
+  var plots = Set<Str>(), cages = Set<Str>(), by_place = List<Placed>()
+  for at, each in plantings {
+    invariant every plot in field.plots { plots.has(plot.name) == uses_plot(plantings[..at], plot) }
+    invariant every cage in field.cages { cages.has(cage.name) == uses_cage(plantings[..at], cage) }
+    invariant by_place.size == at and every i, placed in by_place { placed.at == i }
+
+    plots.add(each.spot.plot.name)
+    if each.spot.cage is some(cage) { cages.add(cage.name) }
+    by_place.push(Placed { place: place_of(each.spot.plot), at })
+  }
+
+  by_place.sort_by_int(each => each.place)
+  is_plot_taken = field.plots.map(plot => plots.has(plot.name))
+  is_cage_taken = field.cages.map(cage => cages.has(cage.name))
+  Layout { field, plantings, is_plot_taken, is_cage_taken, by_place }
+}
+
+pub fn Layout.is_full(self) -> Bool {
+  claim if result {
+    every plot in @field.plots { uses_plot(@plantings, plot) }
+  }
+
+  not @is_plot_taken.has(false)
+}
+
+// Here and below, `without` is the position of a planting that's taken to have been dug up.
+pub spec fn can_have_cage(plantings: [Planting], without: Size?, crop: Crop, cage: Cage) -> Bool {
+  crop.area <= cage.area
+    and every at, other in plantings { at == without or other.spot.cage?.name != cage.name }
+}
+
+pub spec fn can_have_plot(
+  plantings: [Planting],
+  without: Size?,
+  crop: Crop,
+  plot: Plot,
+  is_caged: Bool,
+) -> Bool {
+  crop.area <= plot.area() and every at, other in plantings {
+    at == without
+      or (other.spot.plot.name != plot.name
+        and (not crop.is_rival(other.crop) or crop.is_isolated(plot, is_caged, other)))
+  }
+}
+
+// Returns the cages that are worth trying, best first. Cages are scarce, so having none leads. Two
+// are enough to choose from, since at most two crops are placed at once.
+pub fn Layout.cages_for(self, crop: Crop, without: Size?) -> List<Cage?> {
+  proved require if without is some(at) { at < @plantings.size }
+  claim result.size >= 1 and result[0] is none
+  claim every i, choice in result {
+    match choice {
+      some(cage) => @field.cages.has(cage) and can_have_cage(@plantings, without, crop, cage)
+      none => i == 0
+    }
+  }
+
+  claim if result.size == 1 and without is none and crop.pollinator is :insects {
+    every cage in @field.cages { not can_have_cage(@plantings, none, crop, cage) }
+  }
+
+  var cages: List<Cage?> = [none]
+  if crop.pollinator is :wind { return cages }
+
+  for i, cage in @field.cages {
+    is_freed = without is some(at) and @plantings[at].spot.cage?.name == cage.name
+    if (is_freed or not @is_cage_taken[i]) and crop.area <= cage.area { cages.push(cage) }
+    if cages.size == 3 { break }
+  }
+
+  cages
+}
+
+// Returns the plots where a crop could grow, best first, and stops at `limit` of them.
+pub fn Layout.plots_for(
+  self,
+  crop: Crop,
+  is_caged: Bool,
+  without: Size?,
+  limit: Size? = none,
+) -> List<read Plot> {
+  proved require if without is some(at) { at < @plantings.size }
+  claim every plot in result {
+    @field.plots.has(plot) and can_have_plot(@plantings, without, crop, plot, is_caged)
+  }
+
+  claim if result.is_empty() and without is none {
+    every plot in @field.plots { not can_have_plot(@plantings, none, crop, plot, is_caged) }
+  }
+
+  rivals = @by_place.filter(each => {
+    other = @plantings[each.at]
+    each.at != without and crop.is_rival(other.crop) and crop.needs_distance(is_caged, other)
+  })
+
+  var plots = List<read Plot>()
+  for i, plot in @field.plots {
+    is_freed = without is some(at) and @plantings[at].spot.plot.name == plot.name
+    if (is_freed or not @is_plot_taken[i])
+        and crop.area <= plot.area()
+        and @is_clear(rivals, crop, plot, is_caged) {
+      plots.push(plot)
+      if plots.size == limit { break }
+    }
+  }
+
+  plots
+}
+
+// Works outward from the plot's own place, so one that isn't safe is ruled out in a few steps.
+fn Layout.is_clear(self, rivals: [Placed], crop: Crop, plot: Plot, is_caged: Bool) -> Bool {
+  proved require every rival in rivals { rival.at < @plantings.size }
+  claim result == every rival in rivals { crop.is_isolated(plot, is_caged, @plantings[rival.at]) }
+
+  place = place_of(plot)
+  middle = rivals.partition_point(rival => rival.place < place)
+  for step in 0..max(middle, rivals.size - middle) {
+    invariant every i, rival in rivals {
+      if middle - step <= i < middle + step {
+        crop.is_isolated(plot, is_caged, @plantings[rival.at])
+      }
+    }
+
+    for i in [middle - 1 - step, middle + step] {
+      rival = rivals.get(i) else continue
+      if not crop.is_isolated(plot, is_caged, @plantings[rival.at]) { return false }
+    }
+  }
+
+  true
+}
+
+// A plot's place on a Z-order curve takes its bits from x and y in turn. It only affects speed.
+fn place_of(plot: Plot) -> Int { spread(plot.x) * 2 + spread(plot.y) }
+
+// Puts a zero before each of the 31 bits in a coordinate's distance from the lowest one.
+fn spread(coordinate: Coordinate) -> Int {
+  var bits = coordinate.units + 1_000_000_000
+  bits = (bits | (bits << 16)) & 0x0000_ffff_0000_ffff
+  bits = (bits | (bits << 8)) & 0x00ff_00ff_00ff_00ff
+  bits = (bits | (bits << 4)) & 0x0f0f_0f0f_0f0f_0f0f
+  bits = (bits | (bits << 2)) & 0x3333_3333_3333_3333
+  (bits | (bits << 1)) & 0x1555_5555_5555_5555
+}
