@@ -179,3 +179,8 @@ test "two names are accepted exactly when a reader of the plan can tell what eac
     and [a, b].all(name => as_seen(name) != "" and (file != :cages or as_seen(name) != no_cage))
   expect (mistake_in(file, with_names(file, a, b)) == "no mistake") == is_clear
 }
+
+test "columns that aren't needed are ignored, even if they have the same heading" {
+  bank = load_with(:cages, "notes,cage,area_m2,{each("notes", "Notes")}\nold,C1,20,torn")
+  expect bank.field.cages == [Cage { name: "C1", area: 20 }]
+}
