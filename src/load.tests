@@ -184,3 +184,42 @@ test "columns that aren't needed are ignored, even if they have the same heading
   bank = load_with(:cages, "notes,cage,area_m2,{each("notes", "Notes")}\nold,C1,20,torn")
   expect bank.field.cages == [Cage { name: "C1", area: 20 }]
 }
+
+table Heading | text: Str {
+  notes       | "notes"
+  capital     | "Notes"
+  padded      | " notes "
+  wrapped     | "\"more\nnotes\""
+  empty       | ""
+  blank       | " "
+}
+
+// Puts columns with these headings on either side of a file's own.
+fn with_columns(text: Str, before: [Heading], after: [Heading]) -> Text {
+  var widened = ""
+  for at, line in text.trim_prefix("\u{feff}").lines() {
+    is_blank = line.trim_chars(",").is_empty()
+    cell = if is_blank { "" } else { "7" }
+    for heading in before { widened.add("{if at == 0 { heading.text } else { cell }},") }
+    widened.add(line)
+    for heading in after { widened.add(",{if at == 0 { heading.text } else { cell }}") }
+    widened.add("\n")
+  }
+
+  "\u{feff}{widened}"
+}
+
+test "other columns never change the bank" (before: List<Heading>, after: List<Heading>) {
+  file = each(File.all)
+  expect load_with(file, with_columns(file.text, before, after)) == load_with(file, file.text)
+}
+
+test "other columns never hide a mistake, or move it from its line" (others: List<Heading>) {
+  line = 3 + others.count(heading => heading is :wrapped)
+  expect mistake_in(:cages, with_columns("cage,area_m2\nC1,5\nC2,0", others, []))
+    == "cages, line {line}: area_m2: must be more than 0"
+
+  twice = each("area_m2", " Area_M2")
+  expect mistake_in(:cages, with_columns("cage,area_m2,{twice}\nC1,5,6", others, []))
+    == "cages, line 1: two columns have the same name"
+}
