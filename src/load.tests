@@ -223,3 +223,8 @@ test "other columns never hide a mistake, or move it from its line" (others: Lis
   expect mistake_in(:cages, with_columns("cage,area_m2,{twice}\nC1,5,6", others, []))
     == "cages, line 1: two columns have the same name"
 }
+
+test "the first mistake is the one that's named, even below blank lines" {
+  expect mistake_in(:cages, "\r\n\ncage,area_m2,notes\r\nC1,0,\nC2,5,6\" wide")
+    == "cages, line 4: area_m2: must be more than 0"
+}

@@ -15,9 +15,11 @@ pub fn BadInput.describe(self) -> Text { "{@place.file}, line {@place.line}: {@m
 // Every one of T's columns has to be there, so that a misspelled one can't pass for blanks.
 pub fn Table.each_row<T: csv.Csv + Owned>(self, handle: fn(T, Place) fails BadInput) {
   {
-    var reader = csv.named_reader(@text, ',')
-    reader.rename_columns(name => name.trim().lower_ascii())
-    for column in csv.column_names<T>() {
+    columns = csv.column_names<T>()
+    text = with_other_headings_numbered(@text, columns)
+    var reader = csv.named_reader(text, ',')
+    reader.rename_columns(heading => column_of(heading))
+    for column in columns {
       if not reader.names.has(column) { fail @place(1).mistake("the column {column} is missing") }
     }
 
@@ -35,6 +37,23 @@ pub fn Table.each_row<T: csv.Csv + Owned>(self, handle: fn(T, Place) fails BadIn
       }
     }
   }
+}
+
+fn column_of(heading: Str) -> Text { heading.trim().lower_ascii() }
+
+// The reader refuses any heading that's repeated, which only matters for a column that's needed.
+fn with_other_headings_numbered(text: Str, needed: [Text]) -> Text {
+  var header = csv.reader(text, ','), writer = csv.Writer.for_programs(',')
+  if not header.next() { return text }
+  for at, heading in header.row {
+    writer.write_cell(if needed.has(column_of(heading)) { heading } else { "{at}:{heading}" })
+  }
+
+  // Every row stays on its line, even below a heading that has line breaks.
+  last_line = header.line + header.row.sum(heading => heading.count("\n"))
+  var rows = text
+  for _ in 0..last_line { rows = rows.cut('\n').1 else "" }
+  "{"\n".repeat(header.line - 1)}{writer.take_text()}{rows}"
 }
 
 fn Table.place(self, line: Int) -> Place { Place { file: @file, line } }
