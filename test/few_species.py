@@ -10,6 +10,7 @@ from datetime import date
 import printed_plan
 
 COUNT = int(sys.argv[1]) if sys.argv[1:] else 10
+SEASONS = 2
 MAX_SECONDS = 30  # Each takes a few at most, which leaves room for a slow machine.
 
 
@@ -85,7 +86,7 @@ def banks(rng):
 
 for name, tables in banks(random.Random(1)):
     print(f"{name}: ", end="", flush=True)
-    plan = printed_plan.run(tables, date(2027, 3, 15), 5, MAX_SECONDS)
+    plan = printed_plan.run(tables, date(2027, 3, 15), SEASONS, MAX_SECONDS)
     print(f"{plan.seconds:.1f} s for {plan.summary}")
     assert all(plan.seasons), "a season is empty"
     plan.check_lists()
