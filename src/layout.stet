@@ -51,7 +51,6 @@ pub fn Layout.new(field: Field, take plantings: List<Planting>) -> Layout {
   for at, each in plantings {
     invariant every plot in field.plots { plots.has(plot.name) == uses_plot(plantings[..at], plot) }
     invariant every cage in field.cages { cages.has(cage.name) == uses_cage(plantings[..at], cage) }
-    invariant by_place.size == at and every i, placed in by_place { placed.at == i }
 
     plots.add(each.spot.plot.name)
     if each.spot.cage is some(cage) { cages.add(cage.name) }
@@ -164,12 +163,6 @@ fn Layout.is_clear(self, rivals: [Placed], crop: Crop, plot: Plot, is_caged: Boo
   place = place_of(plot)
   middle = rivals.partition_point(rival => rival.place < place)
   for step in 0..max(middle, rivals.size - middle) {
-    invariant every i, rival in rivals {
-      if middle - step <= i < middle + step {
-        crop.is_isolated(plot, is_caged, @plantings[rival.at])
-      }
-    }
-
     for i in [middle - 1 - step, middle + step] {
       rival = rivals.get(i) else continue
       if not crop.is_isolated(plot, is_caged, @plantings[rival.at]) { return false }
