@@ -94,5 +94,5 @@ estimate's range and the flowering dates. A failure there stops the run before a
 
 The bank with 100,000 samples takes about a second. One with 500,000 samples and 2,000 plots takes
 about 10 seconds and 700 MB. Banks with few species are the hardest to fit in, and test/few_species.py
-times a dozen of them. With 30,000 samples, most take a few seconds. The slowest that were found took
-20 seconds on 2,000 plots, and a minute on 5,000.
+times a dozen of them. With 30,000 samples, most take under 10 seconds. The slowest that were found
+took 15 seconds on 2,000 plots, and 40 on 5,000.

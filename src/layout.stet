@@ -119,13 +119,15 @@ pub fn Layout.cages_for(self, crop: Crop, without: Size?) -> List<Cage?> {
   cages
 }
 
-// Returns the plots where a crop could grow, best first, and stops at `limit` of them.
+// Returns the plots where a crop could grow, best first. It stops at `limit` of them, and only
+// tries those that `is_promising` allows.
 pub fn Layout.plots_for(
   self,
   crop: Crop,
   is_caged: Bool,
   without: Size?,
-  limit: Size? = none,
+  limit: Size?,
+  is_promising: fn(Plot) -> Bool,
 ) -> List<read Plot> {
   proved require if without is some(at) { at < @plantings.size }
   claim every plot in result {
@@ -133,7 +135,9 @@ pub fn Layout.plots_for(
   }
 
   claim if result.is_empty() and without is none {
-    every plot in @field.plots { not can_have_plot(@plantings, none, crop, plot, is_caged) }
+    every plot in @field.plots {
+      not is_promising(plot) or not can_have_plot(@plantings, none, crop, plot, is_caged)
+    }
   }
 
   rivals = @by_place.filter(each => {
@@ -146,6 +150,7 @@ pub fn Layout.plots_for(
     is_freed = without is some(at) and @plantings[at].spot.plot.name == plot.name
     if (is_freed or not @is_plot_taken[i])
         and crop.area <= plot.area()
+        and is_promising(plot)
         and @is_clear(rivals, crop, plot, is_caged) {
       plots.push(plot)
       if plots.size == limit { break }

@@ -127,12 +127,12 @@ fn best_spot(layout: Layout, candidate: Candidate) -> Spot? {
   }
 
   crop = candidate.crop
-  if layout.plots_for(crop, false, without: none, limit: 1).first() is some(plot) {
+  if layout.plots_for(crop, false, without: none, limit: 1, _ => true).first() is some(plot) {
     return Spot { plot, cage: none }
   }
 
   cage = try layout.cages_for(crop, without: none).get(1)
-  Spot { plot: try layout.plots_for(crop, true, without: none, limit: 1).first(), cage }
+  Spot { plot: try layout.plots_for(crop, true, without: none, limit: 1, _ => true).first(), cage }
 }
 
 // Finds spots for both the planting at this position and the candidate, among the other plantings.
@@ -151,10 +151,19 @@ fn find_pair(layout: Layout, at: Size, candidate: Candidate) -> (Planting, Plant
 
   mover = layout.plantings[at]
   for cage in layout.cages_for(candidate.crop, without: at) {
-    plots = layout.plots_for(candidate.crop, cage is not none, without: at)
+    // The candidate had no spot, so it can only gain one that the mover was in the way of.
+    plots = layout.plots_for(
+      candidate.crop,
+      cage is not none,
+      without: at,
+      limit: none,
+      plot => is_in_the_way(mover, candidate.crop, plot, cage),
+    )
     if plots.is_empty() { continue }
 
     mover_spots = spots_to_move_to(layout, at, taken: cage)
+    if mover_spots.is_empty() { continue }
+
     for plot in plots {
       added = candidate.planted_at(Spot { plot, cage })
       spot = mover_spots.first_where(
@@ -178,7 +187,7 @@ fn spots_to_move_to(layout: Layout, at: Size, taken: Cage?) -> List<Spot> {
   cages = layout.cages_for(crop, without: at).filter(cage => cage is none or cage != taken)
   var spots = List<Spot>()
   for cage in cages.first_items(2) {
-    for plot in layout.plots_for(crop, cage is not none, without: at) {
+    for plot in layout.plots_for(crop, cage is not none, without: at, limit: none, _ => true) {
       spots.push(Spot { plot, cage })
     }
   }
