@@ -1,6 +1,15 @@
 # Notes
 
 ## Open questions about the spec
+REVIEWS.md has an example of what several of these can cost.
+- **Is a sample postponed for a less urgent one, if rearranging the more urgent ones would have made
+  room?** Taken as no, since it would wait just the same without the less urgent one.
+- **Should spare plots go to samples that aren't due yet?** Taken as no, even if more will fall due
+  just after the plan than a season can hold.
+- **Should a small test count as much as a large one?** The latest sets a sample's germination,
+  however few seeds it had.
+- **Should seed counts have a margin, and is a stand of one plant worth a plot?** Taken as no and yes.
+- **Does a cage have to fit its plot?** Taken as no, since only its area is known.
 - **What is a season?** Taken as one year, in which a sample is sown, flowers and is harvested. Crops
   that stay in the ground for longer, and second sowings in one year, aren't planned.
 - **What is a sample's threshold?** Taken as a germination percentage. A sample also counts as below

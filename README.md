@@ -42,9 +42,11 @@ below, and any others are ignored. Only the cells marked * may be blank.
   spot for it. One that can wait for the season after the plan isn't sown.
 - **Spot.** A plot or a cage holds one sample in a season. A sample gets the smallest safe plot, and a
   cage only if no plot is safe in the open. Failing that, one other planting may be moved to make
-  room. Not every layout is tried, so a cleverer one may hold more.
-- **Seeds.** The plants that are needed, divided by that season's germination and by survival. If
-  that would take some of the reserve, only the spare seed is sown, and the planting is marked short.
+  room, but not one that's more urgent than a sample which the season has already turned away. So a
+  cleverer layout may hold more.
+- **Seeds.** The plants that are needed, divided by that season's germination and by survival. That's
+  enough on average, with no margin. If it would take some of the reserve, only the spare seed is
+  sown, and the planting is marked short.
 
 ## What's proved
 These hold for every plan that's made from the tables as they were read. They take the germination
@@ -59,15 +61,16 @@ run finishes.
   seeds that are expected to give the needed plants, at the estimate for the season in which it's
   sown, or else it's all the spare seed and is marked short. Its count of expected plants is right,
   and is at least one.
-- **Due dates.** On its due date a sample is below its threshold, or has too little spare seed for a
-  full stand, and the plan says which. Unless it's due already, neither is so on the day before.
+- **Due dates.** On its due date a sample is below its threshold, or has too little spare seed for the
+  plants that it needs, and the plan says which. Unless it's due already, neither is so on the day
+  before.
 - **Order.** Samples are ranked by due date, then by germination on the plan's first day, and then by
   name.
 - **Waiting.** A sample that can't wait for the season after the plan is considered for every season,
-  until it's sown or its spare seed wouldn't give one plant. If it has to wait, it would have no spot
-  there even with every less urgent sample taken out, and the more urgent ones left where they are.
-  Only a planting that has the plot or the cage, or that could cross with it there, counts as being
-  in its way.
+  until it's sown or its spare seed wouldn't give one plant. It only waits if every spot is too small
+  or is blocked by a more urgent sample, which has the plot or the cage, or could cross with it there.
+  That's with the more urgent samples where the plan puts them. Another arrangement of them might have
+  had room, and a less urgent sample may be given a plot that it would have used.
 - **Nothing is overlooked.** Every sample is in the plan. It's called untested exactly when it has no
   test, not due exactly when it can wait for the season after the plan, and late exactly when it's
   due and isn't sown before its due date. The reason that's given for leaving it unsown is true.

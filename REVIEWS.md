@@ -8,6 +8,7 @@ NOTES.md name, and compared the waiting samples of 1,000 small banks with a sear
 No guard failed.
 
 ### Bugs
+All three are now fixed.
 1. **Two names that print alike are taken for different things.** List the sample `A`, with 600 seeds
    and a reserve of 500, and list it again with an invisible mark (U+200E) after its name, as pasting
    can leave. The second should be refused as a repeat. The plan had two rows for `A`, of 100 seeds
