@@ -51,3 +51,10 @@ test "nothing moves for a less urgent sample once a more urgent one was turned a
   wide_ranging = Crop { ..bean, species: 2, crosses_with: [0, 1], isolation: 500 }
   expect layout(plots, [], [onion, wide_ranging, onion]) == "0:x60"
 }
+
+test "a planting that's moved into a cage gets a plot that holds it" {
+  plots = [plot_at(0, 2), plot_at(20, 3), plot_at(40, 5)]
+  crops = [onion, Crop { ..onion, area: 50 }]
+  expect layout(plots, [cage_of(30)], crops) == "0:x20+cage30 1:x40"
+  expect layout(plots, [cage_of(30.0001)], crops) == "0:x0"
+}
