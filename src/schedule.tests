@@ -77,6 +77,7 @@ fn model_choices(ground: Field, others: [Planting], rank: Size, crop: Crop) -> L
   for cage in ground.cages.filter(cage => cage.area >= crop.area) { cages.push(cage) }
   for plot in ground.plots.filter(plot => plot.length.units * 1000 >= crop.area.units) {
     for cage in cages {
+      if cage is some(used) and used.area.units > plot.length.units * 1000 { continue }
       choices.push(Planting { rank, crop, spot: planting.Spot { plot, cage } })
     }
   }
@@ -137,5 +138,33 @@ test "by a plain model, no single move had room for the first sample that's turn
     for added in model_choices(ground, others, rank, crop) {
       expect model_choices(ground, others + [added], mover.rank, mover.crop).is_empty()
     }
+  }
+}
+
+// The open comes first, then the smallest cage, and then the smallest plot. Names and positions
+// rise in the order that `field_of` lists them, so they settle ties.
+fn model_preference(choice: Planting) -> (Int, Text, Int, Int) {
+  spot = choice.spot
+  (spot.cage?.area.units else 0, spot.cage?.name else "", spot.plot.length.units, spot.plot.x.units)
+}
+
+test "by a plain model, a planting that's added or moved gets the smallest cage and plot" (
+  plot_sizes: List<Few>,
+  cage_sizes: List<Few>,
+  drawn: List<Drawn>,
+) {
+  ground = field_of(plot_sizes, cage_sizes)
+  requests = drawn.map(each => Request { ..each.request(), sowable_seasons: 1 })
+
+  var before = List<Planting>()
+  for count in 1..=requests.size {
+    after = schedule(ground, requests[..count], 1)[0]
+    for placed in after.filter(each => not before.has(each)) {
+      others = after.filter(other => other.rank != placed.rank)
+      choices = model_choices(ground, others, placed.rank, placed.crop)
+      expect choices.min_by(model_preference) == placed
+    }
+
+    before = after
   }
 }

@@ -98,12 +98,14 @@ class Ground:
 
     def has_spot(self, sample):
         plots = [plot for plot in self.plots.values() if sample.area_m2 <= area(plot)]
-        cages = [None] + [cage for cage in self.cages.values() if sample.area_m2 <= cage["area_m2"]]
+        cages = [cage for cage in self.cages.values() if sample.area_m2 <= cage["area_m2"]]
+        smallest = sorted(cages, key=lambda cage: cage["area_m2"])[:1]  # It fits wherever any does.
         rivals = plots and [each for each in self.plantings if are_rivals(each.sample, sample)]
         return any(
             not any(share_pollen(Planting(sample, plot, cage), rival) for rival in rivals)
             for plot in plots
-            for cage in cages[:2]  # One cage that fits is as good as another.
+            for cage in [None] + smallest
+            if not cage or cage["area_m2"] <= area(plot)
         )
 
 
@@ -152,7 +154,7 @@ class Plan:
             assert not share_pollen(a, b), f"{a.sample.sample} crosses with {b.sample.sample}"
         for sample, plot, cage in plantings:
             assert sample.area_m2 <= area(plot), sample.sample
-            assert not cage or sample.area_m2 <= cage["area_m2"], sample.sample
+            assert not cage or sample.area_m2 <= cage["area_m2"] <= area(plot), sample.sample
 
     def check_sowing(self, sample, day, row):
         """Rules 2 and 3."""

@@ -61,12 +61,13 @@ def make_bank(rng, start):
     names = [f"s{n}" for n in rng.sample(range(100), rng.randint(0, 25))]
     tested = [name for name in names for _ in range(rng.choice([0, 1, 1, 1, 2, 4]))]
     cages = [f"c{n}" for n in range(rng.randint(0, 3))]
+    cage_areas = [10, 20, 20, Decimal("20.0001"), 40, 40, 500]  # The last fits no plot.
     return dict(
         species=[make_species(rng, name, kinds) for name in kinds],
         samples=[make_sample(rng, name, rng.choice(kinds)) for name in names],
         tests=[make_test(rng, name, start) for name in tested],
         plots=[make_plot(rng, cell) for cell in rng.sample(range(12), rng.randint(0, 8))],
-        cages=[dict(cage=name, area_m2=rng.choice([10, 20, 40])) for name in cages],
+        cages=[dict(cage=name, area_m2=rng.choice(cage_areas)) for name in cages],
     )
 
 
