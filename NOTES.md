@@ -9,7 +9,6 @@ REVIEWS.md has an example of what several of these can cost.
 - **Should a small test count as much as a large one?** The latest sets a sample's germination,
   however few seeds it had.
 - **Should seed counts have a margin, and is a stand of one plant worth a plot?** Taken as no and yes.
-- **Does a cage have to fit its plot?** Taken as no, since only its area is known.
 - **What is a season?** Taken as one year, in which a sample is sown, flowers and is harvested. Crops
   that stay in the ground for longer, and second sowings in one year, aren't planned.
 - **What is a sample's threshold?** Taken as a germination percentage. A sample also counts as below
@@ -30,8 +29,10 @@ REVIEWS.md has an example of what several of these can cost.
 2. My reserve is never sown.
 3. Enough seed is sown to allow for poor germination, or I'm told that the planting is short.
 4. A sample is never postponed in favor of a less urgent one that needs the same plot, cage or
-   distance.
-5. No plot or cage is booked twice in a season, or given a planting that's too big for it.
+   distance. It only waits if each plot and cage that it could really use is blocked by a more urgent
+   sample.
+5. No plot or cage is booked twice in a season, or given a planting that's too big for it. Every cage
+   in the plan covers its planting and fits on its plot.
 6. No sample is overlooked: each is sown in time, isn't due yet, or is listed as too late or untested.
 
 ## Other rules
@@ -48,8 +49,9 @@ REVIEWS.md has an example of what several of these can cost.
   test had no germination is taken to be dead.
 - Distance is measured between plots' nearest edges, and exactly the isolation distance is enough.
 - Crossing isn't passed along: if A crosses with B and B with C, A needn't cross with C.
-- Of plots or cages that are the same size, the first listed is preferred. Any cage can stand on any
-  plot, as long as the planting fits both.
+- Of plots or cages that are the same size, the first listed is preferred.
+- A sample that's left unsown for want of a cage that fits is listed with "more urgent samples take
+  the room".
 - A short planting is given as much ground as a full one.
 - Once a season has turned a sample away, its more urgent plantings are no longer moved to make room.
 - "Germ." is the estimate for that season's first day in a season's table, and for the plan's first

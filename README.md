@@ -44,6 +44,9 @@ below, and any others are ignored. Only the cells marked * may be blank.
   cage only if no plot is safe in the open. Failing that, one other planting may be moved to make
   room, but not one that's more urgent than a sample which the season has already turned away. So a
   cleverer layout may hold more.
+- **Cage.** A cage only stands on a plot whose area is at least its own, whatever their shapes, so one
+  that fits no plot is never used. A caged planting, even one that's moved, gets the smallest free
+  cage that covers it, and the smallest safe plot that holds that cage.
 - **Seeds.** The plants that are needed, divided by that season's germination and by survival. That's
   enough on average, with no margin. If it would take some of the reserve, only the spare seed is
   sown, and the planting is marked short.
@@ -55,8 +58,8 @@ run finishes.
 - **Isolation.** Two samples that can cross, and are in flower on the same day of a season, are at
   least the longer of their isolation distances apart, unless both are insect-pollinated and one is
   caged. No two seasons share a date.
-- **Ground.** No plot or cage is booked twice in a season, or is too small for its planting, and no
-  two plots overlap.
+- **Ground.** No plot or cage is booked twice in a season, or is too small for its planting. No
+  cage has a larger area than its plot, and no two plots overlap.
 - **Seeds.** No sample is sown twice, and no sowing takes any of its reserve. A sowing is the fewest
   seeds that are expected to give the needed plants, at the estimate for the season in which it's
   sown, or else it's all the spare seed and is marked short. Its count of expected plants is right,
@@ -67,8 +70,9 @@ run finishes.
 - **Order.** Samples are ranked by due date, then by germination on the plan's first day, and then by
   name.
 - **Waiting.** A sample that can't wait for the season after the plan is considered for every season,
-  until it's sown or its spare seed wouldn't give one plant. It only waits if every spot is too small
-  or is blocked by a more urgent sample, which has the plot or the cage, or could cross with it there.
+  until it's sown or its spare seed wouldn't give one plant. It only waits if every spot is too small,
+  has a cage that's too large for its plot, or is blocked by a more urgent sample, which has the plot
+  or the cage, or could cross with it there.
   That's with the more urgent samples where the plan puts them. Another arrangement of them might have
   had room, and a less urgent sample may be given a plot that it would have used.
 - **Nothing is overlooked.** Every sample is in the plan. It's called untested exactly when it has no

@@ -17,7 +17,10 @@ pub data Cage { name: Text, area: Area }
 pub const no_cage = "-"
 
 // The planner tries plots and cages in the order of these lists.
-pub data Field { plots: List<Plot>, cages: List<Cage> }
+pub type Field { pub readonly plots: List<Plot>, pub readonly cages: List<Cage> }
+  claim every later in 0..@cages.size {
+    every earlier in 0..later { @cages[earlier].area <= @cages[later].area }
+  }
 
 // Puts the smallest first, so that a small planting leaves the large plots and cages for others.
 pub fn Field.new(plots: [Plot], cages: [Cage]) -> Field {
@@ -29,6 +32,9 @@ pub fn Field.new(plots: [Plot], cages: [Cage]) -> Field {
 pub fn Field.has_plot_of(self, area: Area) -> Bool { @plots.any(plot => area <= plot.area()) }
 
 pub fn Plot.area(self) -> SquareMeters { SquareMeters.units(@width.units * @length.units) }
+
+// Only a cage's area is known, so its shape isn't considered.
+pub fn Plot.holds(self, cage: Cage?) -> Bool { cage is not some(used) or used.area <= @area() }
 
 // The plot holds the square centimeter that starts at (x, y).
 spec fn has_square(plot: Plot, x: Int, y: Int) -> Bool {

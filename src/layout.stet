@@ -82,17 +82,18 @@ pub spec fn can_have_plot(
   without: Size?,
   crop: Crop,
   plot: Plot,
-  is_caged: Bool,
+  cage: Cage?,
 ) -> Bool {
-  crop.area <= plot.area() and every at, other in plantings {
+  crop.area <= plot.area() and plot.holds(cage) and every at, other in plantings {
     at == without
       or (other.spot.plot.name != plot.name
-        and (not crop.is_rival(other.crop) or crop.is_isolated(plot, is_caged, other)))
+        and (not crop.is_rival(other.crop) or crop.is_isolated(plot, cage is not none, other)))
   }
 }
 
-// Returns the cages that are worth trying, best first. Cages are scarce, so having none leads. Two
-// are enough to choose from, since at most two crops are placed at once.
+// Returns the cages that are worth trying, best first. Cages are scarce, so having none leads. The
+// two smallest are enough to choose from, since at most two crops are placed at once, and a plot
+// that holds a larger cage holds these too.
 pub fn Layout.cages_for(self, crop: Crop, without: Size?) -> List<Cage?> {
   proved require if without is some(at) { at < @plantings.size }
   claim result.size >= 1 and result[0] is none
@@ -103,8 +104,11 @@ pub fn Layout.cages_for(self, crop: Crop, without: Size?) -> List<Cage?> {
     }
   }
 
-  claim if result.size == 1 and without is none and crop.pollinator is :insects {
-    every cage in @field.cages { not can_have_cage(@plantings, none, crop, cage) }
+  claim if without is none and crop.pollinator is :insects {
+    every cage in @field.cages {
+      not can_have_cage(@plantings, none, crop, cage)
+        or (result.size > 1 and result[1] is some(smallest) and smallest.area <= cage.area)
+    }
   }
 
   var cages: List<Cage?> = [none]
@@ -119,27 +123,28 @@ pub fn Layout.cages_for(self, crop: Crop, without: Size?) -> List<Cage?> {
   cages
 }
 
-// Returns the plots where a crop could grow, best first. It stops at `limit` of them, and only
-// tries those that `is_promising` allows.
+// Returns the plots where a crop could grow in this cage or in the open, best first. It stops at
+// `limit` of them, and only tries those that `is_promising` allows.
 pub fn Layout.plots_for(
   self,
   crop: Crop,
-  is_caged: Bool,
+  cage: Cage?,
   without: Size?,
   limit: Size?,
   is_promising: fn(Plot) -> Bool,
 ) -> List<read Plot> {
   proved require if without is some(at) { at < @plantings.size }
   claim every plot in result {
-    @field.plots.has(plot) and can_have_plot(@plantings, without, crop, plot, is_caged)
+    @field.plots.has(plot) and can_have_plot(@plantings, without, crop, plot, cage)
   }
 
   claim if result.is_empty() and without is none {
     every plot in @field.plots {
-      not is_promising(plot) or not can_have_plot(@plantings, none, crop, plot, is_caged)
+      not is_promising(plot) or not can_have_plot(@plantings, none, crop, plot, cage)
     }
   }
 
+  is_caged = cage is not none
   rivals = @by_place.filter(each => {
     other = @plantings[each.at]
     each.at != without and crop.is_rival(other.crop) and crop.needs_distance(is_caged, other)
@@ -150,6 +155,7 @@ pub fn Layout.plots_for(
     is_freed = without is some(at) and @plantings[at].spot.plot.name == plot.name
     if (is_freed or not @is_plot_taken[i])
         and crop.area <= plot.area()
+        and plot.holds(cage)
         and is_promising(plot)
         and @is_clear(rivals, crop, plot, is_caged) {
       plots.push(plot)

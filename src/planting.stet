@@ -51,7 +51,8 @@ pub fn Crop.needs_distance(self, is_caged: Bool, rival: Planting) -> Bool {
 
 // The planting fits on its plot, and any cage both covers the planting and fits on the plot.
 pub spec fn is_large_enough(plot: Plot, cage: Cage?, crop: Crop) -> Bool {
-  crop.area <= plot.area() and (if cage is some(used) { crop.area <= used.area <= plot.area() } else { true })
+  crop.area <= plot.area()
+    and (if cage is some(used) { crop.area <= used.area <= plot.area() } else { true })
 }
 
 // Says whether `other` stops a crop from growing on this plot, in this cage or in the open.

@@ -127,12 +127,12 @@ fn best_spot(layout: Layout, candidate: Candidate) -> Spot? {
   }
 
   crop = candidate.crop
-  if layout.plots_for(crop, false, without: none, limit: 1, _ => true).first() is some(plot) {
+  if layout.plots_for(crop, none, without: none, limit: 1, _ => true).first() is some(plot) {
     return Spot { plot, cage: none }
   }
 
   cage = try layout.cages_for(crop, without: none).get(1)
-  Spot { plot: try layout.plots_for(crop, true, without: none, limit: 1, _ => true).first(), cage }
+  Spot { plot: try layout.plots_for(crop, cage, without: none, limit: 1, _ => true).first(), cage }
 }
 
 // Finds spots for both the planting at this position and the candidate, among the other plantings.
@@ -154,7 +154,7 @@ fn find_pair(layout: Layout, at: Size, candidate: Candidate) -> (Planting, Plant
     // The candidate had no spot, so it can only gain one that the mover was in the way of.
     plots = layout.plots_for(
       candidate.crop,
-      cage is not none,
+      cage,
       without: at,
       limit: none,
       plot => is_in_the_way(mover, candidate.crop, plot, cage),
@@ -187,7 +187,7 @@ fn spots_to_move_to(layout: Layout, at: Size, taken: Cage?) -> List<Spot> {
   cages = layout.cages_for(crop, without: at).filter(cage => cage is none or cage != taken)
   var spots = List<Spot>()
   for cage in cages.first_items(2) {
-    for plot in layout.plots_for(crop, cage is not none, without: at, limit: none, _ => true) {
+    for plot in layout.plots_for(crop, cage, without: at, limit: none, _ => true) {
       spots.push(Spot { plot, cage })
     }
   }

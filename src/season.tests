@@ -58,3 +58,12 @@ test "a planting that's moved into a cage gets a plot that holds it" {
   expect layout(plots, [cage_of(30)], crops) == "0:x20+cage30 1:x40"
   expect layout(plots, [cage_of(30.0001)], crops) == "0:x0"
 }
+
+test "a planting that's moved gets the smaller of two cages, if its new plot only holds that" {
+  // The leek needs a cage anywhere, and the wind rules out the plot at 20 m for it.
+  leek = Crop { ..onion, species: 2, crosses_with: [0], isolation: 500 }
+  wild_leek = Crop { ..onion, species: 3, crosses_with: [2], pollinator: :wind }
+  plots = [plot_at(0, 2), plot_at(-350, 2), plot_at(20, 2), plot_at(200, 4)]
+  expect layout(plots, [cage_of(40), cage_of(20)], [onion, wild_leek, onion, leek])
+    == "0:x0 1:x-350 2:x20+cage20 3:x200+cage40"
+}
