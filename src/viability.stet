@@ -67,8 +67,35 @@ pub fn Forecast.days_until_below(self, start: Date, limit: Germination) -> Int {
   low
 }
 
+spec fn counts_toward(batch: GerminationTest, date: Date) -> Bool {
+  0 <= time.days_between(batch.date, date) <= 90
+}
+
+// The test is dated by one of the batches, and has all the seeds from the 90 days up to then.
+spec fn adds_up(total: GerminationTest, batches: [GerminationTest]) -> Bool {
+  counted = batches.filter(batch => counts_toward(batch, total.date))
+  (any batch in batches { batch.date == total.date })
+    and total.tested == counted.sum(each => each.tested)
+    and total.germinated == counted.sum(each => each.germinated)
+}
+
+// Every batch counts toward exactly one test in the history, and the oldest of those comes first.
+spec fn is_history_of(history: [GerminationTest], batches: [GerminationTest]) -> Bool {
+  (every total in history { adds_up(total, batches) })
+    and (every batch in batches {
+      any total in history { counts_toward(batch, total.date) }
+    })
+    and every later in 0..history.size {
+      every earlier in 0..later {
+        time.days_between(history[earlier].date, history[later].date) > 90
+      }
+    }
+}
+
 // Tests on one date are replicates, so they count as one larger test. The oldest comes first.
 fn pooled_by_date(tests: [GerminationTest]) -> List<GerminationTest> {
+  claim is_history_of(result, tests)
+
   var pooled = List<GerminationTest>()
   for replicates in tests.sorted_by(each => each.date).chunks_by(each => each.date) {
     pooled.push(GerminationTest {

@@ -70,13 +70,48 @@ test "the forecast never beats the latest test, and is first below the limit on 
   tests = tests_from(results)
   aging = forecast(tests, sigma) else return
   start = tests.map(each => each.date).max() else panic("there are tests")
-  latest = tests.filter(each => each.date == start)
+  latest = tests.filter(each => time.days_between(each.date, start) <= 90)
   expect (aging.germination(start, 0) - 1) * latest.sum(each => each.tested)
     < 10_000 * latest.sum(each => each.germinated)
 
   days = aging.days_until_below(start, limit)
   expect aging.germination(start, days) < limit
   expect days == 0 or aging.germination(start, days - 1) >= limit
+}
+
+type DaysEarly = Int where 0 <= it <= 90
+type Seeds = Int where 1 <= it <= 400
+
+data Batch { tested: Seeds, germinated: Count }
+
+// A test that ended with the batch `last`, and was begun some days after the one before it ended.
+data Run { last: Batch, earlier: List<(DaysEarly, Batch)>, days_idle: u8 }
+
+fn Batch.on(self, date: Date) -> GerminationTest {
+  GerminationTest { date, tested: @tested, germinated: @germinated % (@tested + 1) }
+}
+
+fn shifted(date: Date, days: Int) -> Date { date.plus_days(days) else panic("that's a date") }
+
+test "tests that are run in batches give the same forecast as if each were run at once" (
+  runs: List<Run>,
+  sigma: Sigma,
+) {
+  var at_once = List<GerminationTest>(), in_batches = List<GerminationTest>(), date = new_year(2000)
+  for run in runs {
+    date = shifted(date, 91 + Int(run.days_idle))
+    var batches = run.earlier.map(((days, batch)) => batch.on(shifted(date, -days)))
+    batches.push(run.last.on(date))
+    at_once.push(GerminationTest {
+      date,
+      tested: batches.sum(each => each.tested),
+      germinated: batches.sum(each => each.germinated),
+    })
+
+    in_batches.extend(batches)
+  }
+
+  expect forecast(each(in_batches, in_batches.reversed()), sigma) == forecast(at_once, sigma)
 }
 
 // The proofs about lateness rely on this.

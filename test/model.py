@@ -10,6 +10,7 @@ from statistics import NormalDist
 NORMAL = NormalDist()
 DAYS_PER_YEAR = 365.25
 USUAL_RATE_WEIGHT = 50
+BATCH_DAYS = 90
 CERTAIN = 10_000 * 100  # A germination is out of 10,000, and survival is out of 100.
 
 
@@ -17,10 +18,13 @@ CERTAIN = 10_000 * 100  # A germination is out of 10,000, and survival is out of
 def trend(tests, sigma):
     """Returns the latest test's day and probit, and the probits that are lost in a year."""
     history = []
-    for day in sorted({day for day, _, _ in tests}):
-        tested = sum(test[1] for test in tests if test[0] == day)
-        germinated = sum(test[2] for test in tests if test[0] == day)
-        history.append((day, tested, min(max(germinated, 0.5), tested - 0.5) / tested, germinated))
+    while tests:
+        day = max(test[0] for test in tests)
+        tested = sum(test[1] for test in tests if day - test[0] <= BATCH_DAYS)
+        germinated = sum(test[2] for test in tests if day - test[0] <= BATCH_DAYS)
+        share = min(max(germinated, 0.5), tested - 0.5) / tested
+        history.insert(0, (day, tested, share, germinated))
+        tests = [test for test in tests if day - test[0] > BATCH_DAYS]
 
     # The weighted least-squares slope is worked out from every pair of tests.
     points = []

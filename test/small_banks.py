@@ -46,7 +46,8 @@ def make_sample(rng, name, species):
 def make_test(rng, name, start):
     tested = rng.choice([1, 50, 100, 100, 400])
     share = rng.choice([0, rng.random(), 0.85, 1] + [0.9, rng.uniform(0.85, 1)] * 2)
-    day = start - timedelta(rng.choice([0, 0, 14, rng.randint(1, 400), rng.randint(1, 8000)]))
+    edge = rng.choice([90, 91, 104, 105, 181])  # Tests are combined for up to 90 days.
+    day = start - timedelta(rng.choice([0, 0, 14, edge, rng.randint(1, 400), rng.randint(1, 8000)]))
     return dict(sample=name, date=day, tested=tested, germinated=round(tested * share))
 
 
@@ -60,6 +61,7 @@ def make_bank(rng, start):
     kinds = [f"sp{n}" for n in range(rng.randint(1, 4))]
     names = [f"s{n}" for n in rng.sample(range(100), rng.randint(0, 25))]
     tested = [name for name in names for _ in range(rng.choice([0, 1, 1, 1, 2, 4]))]
+    rng.shuffle(tested)
     cages = [f"c{n}" for n in range(rng.randint(0, 3))]
     cage_areas = [10, 20, 20, Decimal("20.0001"), 40, 40, 500]  # The last fits no plot.
     return dict(
