@@ -6,8 +6,6 @@ REVIEWS.md has an example of what several of these can cost.
   room?** Taken as no, since it would wait just the same without the less urgent one.
 - **Should spare plots go to samples that aren't due yet?** Taken as no, even if more will fall due
   just after the plan than a season can hold.
-- **Should a small test count as much as a large one?** The latest sets a sample's germination,
-  however few seeds it had.
 - **Should seed counts have a margin, and is a stand of one plant worth a plot?** Taken as no and yes.
 - **What is a season?** Taken as one year, in which a sample is sown, flowers and is harvested. Crops
   that stay in the ground for longer, and second sowings in one year, aren't planned.
@@ -34,14 +32,15 @@ REVIEWS.md has an example of what several of these can cost.
 5. No plot or cage is booked twice in a season, or given a planting that's too big for it. Every cage
    in the plan covers its planting and fits on its plot.
 6. No sample is overlooked: each is sown in time, isn't due yet, or is listed as too late or untested.
+7. The order of the rows in tests.csv never changes the plan.
 
 ## Other rules
 - Of samples that are due on the same day, or are all overdue, the one with the lowest germination
   goes first, and then the first by name.
 - A sample is in time if its season starts before its due date.
 - A sample with no germination test is listed as untested, and isn't planned.
-- Tests on one date count as one. Tests from before a sample's best result don't affect its trend.
-  Of equally good results, the earliest counts as the best.
+- Tests from before a sample's best result don't affect its trend. Of equally good results, the
+  earliest counts as the best.
 - Estimates are rounded to the nearest 0.01% before they're used, and are printed rounded down.
 - "More urgent samples take the room" is about the seasons that a sample's seed lasts for. A later
   season may have room, but too late for it to give a plant.

@@ -35,6 +35,10 @@ below, and any others are ignored. Only the cells marked * may be blank.
 | cages.csv | cage, area_m2 | An insect cage, and the ground that it covers |
 
 ## How it decides
+- **Tests.** A sample's latest test, and all its tests from at most 90 days before that, count as one
+  test, with their counts added, on the latest date. The same is then done with the tests that are
+  left, and everything else goes by these combined tests. **So if a retest replaces a test, remove the
+  old one from tests.csv,** or the two may be added together.
 - **Due date.** Germination falls from a sample's latest test in a straight line on the probit scale,
   at its species' rate, or faster if its own tests say so. It's due on the first day that it's below
   its threshold, or that its spare seed is too little for the plants that it needs.
@@ -64,6 +68,8 @@ run finishes.
   seeds that are expected to give the needed plants, at the estimate for the season in which it's
   sown, or else it's all the spare seed and is marked short. Its count of expected plants is right,
   and is at least one.
+- **Tests.** Every row of a sample's tests counts toward exactly one combined test, which has all the
+  seeds from the 90 days up to its date. The order of the rows makes no difference to the estimate.
 - **Due dates.** On its due date a sample is below its threshold, or has too little spare seed for the
   plants that it needs, and the plan says which. Unless it's due already, neither is so on the day
   before.
@@ -85,15 +91,16 @@ it's below its threshold, or too low on seed, on the day that it's sown. For one
 that's the day that the season after the plan starts.
 
 ## What's only tested
-- The germination estimate, which uses floats, and that it never rises. It hasn't been compared with
-  a real bank's data.
+- The germination estimate that's made from the combined tests, which uses floats, and that it never
+  rises. It hasn't been compared with a real bank's data.
+- That the order of the rows in tests.csv makes no difference to the rest of the plan.
 - Reading the tables, including that no name is listed twice, and working out a plot's area.
 - Choosing the smallest plot and cage, sparing the cages, and moving a planting to make room.
   Schedules are also compared with a plain model.
 - The printed report, and the exit codes.
 
 test/small_banks.py runs the built program on 1,000 small banks, and test/national.py on one with
-100,000 samples. Both check the printed plan against all six rules in NOTES.md, and its figures, dates
+100,000 samples. Both check the printed plan against rules 1 to 6 in NOTES.md, and its figures, dates
 and lists against a second version of the aging model, in test/model.py.
 
 Arithmetic and indexes that the compiler can't prove safe are checked at run time. So are an

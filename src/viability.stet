@@ -17,16 +17,19 @@ pub type Forecast { tested_on: Date, probit: F64, yearly_loss: F64 }
 
 const days_per_year = 365.25
 
+// A test is often run in batches, of which the first may be this many days before the last.
+const batch_days = 90
+
 // How much the species' usual rate counts against a sample's own trend. It's one over the variance
 // of that rate among samples, which is taken to differ by about 0.14 probits a year. So two tests a
-// few weeks apart hardly move the estimate, and two that are ten years apart decide it.
+// few months apart only nudge the estimate, and two that are ten years apart decide it.
 const usual_rate_weight = 50.0
 
 // Returns none if the sample has never been tested. The tests can be in any order.
 pub fn forecast(tests: [GerminationTest], sigma: Sigma) -> Forecast? {
   claim (result is none) == tests.is_empty()
 
-  history = pooled_by_date(tests)
+  history = combined(tests)
   latest = try history.last()
 
   // A rise is dormancy wearing off, or chance, and would hide the decline that follows it.
@@ -92,20 +95,55 @@ spec fn is_history_of(history: [GerminationTest], batches: [GerminationTest]) ->
     }
 }
 
-// Tests on one date are replicates, so they count as one larger test. The oldest comes first.
-fn pooled_by_date(tests: [GerminationTest]) -> List<GerminationTest> {
+// Adds up the tests that are batches of one larger test. They're grouped from the latest back, but
+// the oldest comes first in the result.
+fn combined(tests: [GerminationTest]) -> List<GerminationTest> {
   claim is_history_of(result, tests)
 
-  var pooled = List<GerminationTest>()
-  for replicates in tests.sorted_by(each => each.date).chunks_by(each => each.date) {
-    pooled.push(GerminationTest {
-      date: replicates[0].date,
-      tested: replicates.sum(each => each.tested),
-      germinated: replicates.sum(each => each.germinated),
+  by_date = tests.sorted_by(each => each.date)
+  var history = List<GerminationTest>(), end = by_date.size
+  while end > 0 {
+    invariant 0 <= end <= by_date.size
+    invariant every total in history { adds_up(total, by_date) }
+    invariant every i in end..by_date.size {
+      any total in history { counts_toward(by_date[i], total.date) }
+    }
+
+    invariant every i in 0..end {
+      every total in history { time.days_between(by_date[i].date, total.date) > 90 }
+    }
+
+    invariant every earlier in 0..history.size {
+      every later in 0..earlier {
+        time.days_between(history[earlier].date, history[later].date) > 90
+      }
+    }
+
+    date = by_date[end - 1].date
+    first = by_date[..end].partition_point(each => time.days_between(each.date, date) > batch_days)
+    batches = by_date[first..end]
+    prove every i, each in by_date { counts_toward(each, date) == (first <= i < end) }
+    prove by_date.filter(batch => counts_toward(batch, date)) == batches by {
+      prove by_date == by_date[..first] + batches + by_date[end..]
+      prove by_date[..first].filter(batch => counts_toward(batch, date)) == []
+      prove batches.filter(batch => counts_toward(batch, date)) == batches
+      prove by_date[end..].filter(batch => counts_toward(batch, date)) == []
+    }
+
+    history.push(GerminationTest {
+      date,
+      tested: batches.sum(each => each.tested),
+      germinated: batches.sum(each => each.germinated),
     })
+
+    end = first
   }
 
-  pooled
+  prove every total in history { adds_up(total, tests) } by {
+    permutation_filter(by_date, tests, batch => counts_toward(batch, total.date))
+  }
+
+  history.reversed()
 }
 
 // All or none would be an infinite probit, so those results are moved in by half a seed.
@@ -147,4 +185,55 @@ fn to_probit(share: F64) -> F64 {
   }
 
   high
+}
+
+// The order of the rows in tests.csv makes no difference to a forecast.
+pub proof fn order_is_ignored(a: [GerminationTest], b: [GerminationTest], sigma: Sigma) {
+  require is_permutation(a, b)
+  claim identical(forecast(a, sigma), forecast(b, sigma))
+
+  prove every total in combined(b) { adds_up(total, a) } by {
+    permutation_filter(a, b, batch => counts_toward(batch, total.date))
+  }
+
+  history_is_unique(combined(a), combined(b), a, 0)
+}
+
+// Two histories of the same batches, which agree on their `done` latest tests, agree on the rest.
+proof fn history_is_unique(
+  a: [GerminationTest],
+  b: [GerminationTest],
+  batches: [GerminationTest],
+  done: Int,
+) {
+  require is_history_of(a, batches), is_history_of(b, batches)
+  require 0 <= done <= min(a.size, b.size), a[a.size - done..] == b[b.size - done..]
+  claim a == b
+  decreases a.size - done
+
+  if done < a.size { next_is_no_later(a, b, batches, done) }
+  if done < b.size {
+    next_is_no_later(b, a, batches, done)
+    prove a[a.size - done - 1] == b[b.size - done - 1]
+    history_is_unique(a, b, batches, done + 1)
+  }
+}
+
+// The batch that dates the next test in `a` has to count toward some test that's left in `b`.
+proof fn next_is_no_later(
+  a: [GerminationTest],
+  b: [GerminationTest],
+  batches: [GerminationTest],
+  done: Int,
+) {
+  require is_history_of(a, batches), is_history_of(b, batches)
+  require 0 <= done < a.size, done <= b.size, a[a.size - done..] == b[b.size - done..]
+  claim done < b.size and a[a.size - done - 1].date <= b[b.size - done - 1].date
+
+  next = a[a.size - done - 1]
+  prove adds_up(next, batches)
+  at = b.find_where(total => counts_toward(next, total.date)) else 0
+  prove at < b.size and counts_toward(next, b[at].date)
+  prove at < b.size - done or b[at] == a[at + a.size - b.size]
+  prove at < b.size - done
 }

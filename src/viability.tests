@@ -44,6 +44,16 @@ test "a retest within days isn't taken for a collapse" {
   expect forecast(tests, 20.0) is some(aging) and aging.yearly_loss < 0.06
 }
 
+test "a retest that's just too late to be combined isn't taken for a collapse either" {
+  retest = GerminationTest { date: shifted(new_year(2000), 91), tested: 100, germinated: 90 }
+  tests = [GerminationTest { date: new_year(2000), tested: 100, germinated: 95 }, retest]
+  aging = forecast(tests, 20.0) else panic("there are tests")
+  expect aging.germination(retest.date, 0) == 9_000
+
+  // The two tests alone fall by 1.46 probits a year.
+  expect aging.yearly_loss < 0.08
+}
+
 test "replicates are pooled" {
   expect forecast_from([(2000, 96), (2000, 88)]).germination(new_year(2000), 0) == 9_200
 }
