@@ -259,3 +259,40 @@ test "the best result and the trend go by combined tests" with scenarios {
     expect run_command("bank --start 2027-03-15 --seasons 1") == CommandResult { stdout: plan }
   })
 }
+
+test "an isolation of 1.500 is a mistake, and isn't read as 1.5 m" with scenarios {
+  with_example(() => {
+    write_rows("species.csv", ["Onion,,insects,1.500,95,125,85,8,100,80,15"])
+    write_rows("samples.csv", ["A,Onion,2000,500,,,", "B,Onion,2000,500,,,"])
+    write_rows("tests.csv", ["A,2026-03-01,100,88", "B,2026-03-01,100,89"])
+    write_rows("plots.csv", ["P1,0,0,4,5", "P2,6,0,4,5"])
+    write_rows("cages.csv", [])
+    expect run_command("bank --start 2027-03-15 --seasons 1") == CommandResult {
+      exit_code: 1,
+      stderr: "regrow: species.csv, line 2: isolation_m: must be a number with at most 2 decimal places\n",
+    }
+  })
+}
+
+test "an isolation of 1.50 is 1.5 m, and other columns may still have more zeros" with scenarios {
+  with_example(() => {
+    write_rows("species.csv", ["Onion,,insects,1.50,95,125,85,8,100,80,15"])
+    write_rows("samples.csv", ["A,Onion,2000,500,,,", "B,Onion,2000,500,,,"])
+    write_rows("tests.csv", ["A,2026-03-01,100,88", "B,2026-03-01,100,89"])
+    write_rows("plots.csv", ["P1,0,0,4,5", "P2,5.500,0,4,5"])
+    write_rows("cages.csv", [])
+    plan = """
+      2 samples: 2 sown in time, 0 too late, 0 not due, 0 untested
+
+      Season 1, from 2027-03-15
+      Sample  Species  Plot  Cage  Germ.  Seeds  Plants  Flowers                   Due         Notes
+      A       Onion    P1    -     85.2%    147     100  2027-06-17 to 2027-07-17  2027-04-11
+      B       Onion    P2    -     86.3%    145     100  2027-06-17 to 2027-07-17  2027-09-09
+
+      Reached too late
+      No samples
+
+      """
+    expect run_command("bank --start 2027-03-15 --seasons 1") == CommandResult { stdout: plan }
+  })
+}
