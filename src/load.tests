@@ -228,3 +228,40 @@ test "the first mistake is the one that's named, even below blank lines" {
   expect mistake_in(:cages, "\r\n\ncage,area_m2,notes\r\nC1,0,\nC2,5,6\" wide")
     == "cages, line 4: area_m2: must be more than 0"
 }
+
+type Whole = Int where 0 <= it <= 999
+type Digit = Int where 0 <= it <= 9
+type Digits = List<Digit> where it.size <= 3
+type Zeros = Int where 0 <= it <= 4
+
+test "an isolation is read as it's written, unless it has over two digits after its point" (
+  whole: Whole?,
+  digits: Digits,
+  zeros: Zeros,
+) {
+  fraction = digits.map(digit => "{digit}").join("") + "0".repeat(zeros)
+  number = if whole is some(meters) { "{meters}.{fraction}" } else { ".{fraction}" }
+  cell = each(number, " {number} ", "\"{number}\"", "+{number}")
+  text = with_columns(File.species.text, [:notes], [])
+    .replace("isolation_m", " Isolation_M")
+    .replace("400.5", cell)
+
+  if fraction.size > 2 or number == "." {
+    expect mistake_in(:species, text)
+      == "species, line 2: isolation_m: must be a number with at most 2 decimal places"
+  } else {
+    expect load_with(:species, text).samples[0].crop.isolation.units
+      == "{whole else 0}{fraction.pad_end(2, '0')}".to_int()
+  }
+}
+
+test "an isolation with too many digits is named before any mistake below it" {
+  expect mistake_after(:species, "Leek,,wind,1.500,1,1,1,1,1,1,1\nKale,,bees,1,1,1,1,1,1,1,1")
+    == "species, line 4: isolation_m: must be a number with at most 2 decimal places"
+}
+
+test "other columns may have any number of zeros after their point" {
+  expect mistake_after(:species, "Leek,,wind,1,1,1,1,1.500,1,1,1.50000") == "no mistake"
+  expect mistake_after(:plots, "south,50.000,50.000,1.500,1.500") == "no mistake"
+  expect mistake_after(:cages, "C2,1.50000") == "no mistake"
+}
