@@ -60,5 +60,6 @@ REVIEWS.md has an example of what several of these can cost.
 - An unknown or repeated name, overlapping plots, and a test that's dated after `--start` are
   mistakes, and the first mistake stops the run.
 - A cage can't be named `-`, since the plan prints that for a planting in the open.
-- Lengths have at most two decimal places. Numbers far beyond any real bank's, such as over a billion
-  seeds in a sample, are refused with the allowed range.
+- Lengths have at most two decimal places, which zeros may follow in any column but `isolation_m`.
+- Numbers far beyond any real bank's, such as over a billion seeds in a sample, are refused with the
+  allowed range.

@@ -20,7 +20,7 @@ below, and any others are ignored. Only the cells marked * may be blank.
 | species.csv | species | Its name |
 | | crosses_with* | Other species that it can cross with, separated by `;`. Either side may say so |
 | | pollinator | `insects`, or `wind` if a cage won't stop its pollen |
-| | isolation_m | The isolation distance, which is 0 for a species that only pollinates itself |
+| | isolation_m | The isolation distance, which is 0 for a species that only pollinates itself. More than two digits after the point is a mistake, even in `1.500` |
 | | flowers_from, flowers_to | Its first and last days in flower, where the season's first day is 1 |
 | | threshold | The germination percentage that a sample shouldn't fall below |
 | | sigma_years | The years that its stored seed usually takes to fall from 84% to 50% |

@@ -43,6 +43,8 @@ data CageRow is Csv { cage: Text, area_m2: Area }
 
 data Species { row: SpeciesRow, crop: Crop }
 
+const digits = ascii_set("0123456789")
+
 pub fn load(tables: Tables, start: Date) -> Bank {
   // Otherwise the same ground could be booked twice, under two names.
   claim if succeeds { are_separate(result.field.plots) }
@@ -64,7 +66,10 @@ pub fn load(tables: Tables, start: Date) -> Bank {
 
 // A row may cross with a later one, so all the names are read first.
 fn load_species(source: Table, edit names: Names) -> List<Species> {
-  source.each_row<SpeciesRow>((row, place) => names.add(row.species, place))
+  source.each_row_with_cells<SpeciesRow>((row, cells, place) => {
+    check_isolation(cells.get("isolation_m") else panic("every column is there"), place)
+    names.add(row.species, place)
+  })
 
   var species = List<Species>()
   source.each_row<SpeciesRow>((row, place) => {
@@ -82,6 +87,14 @@ fn load_species(source: Table, edit names: Names) -> List<Species> {
   })
 
   species
+}
+
+// Reading a Distance drops trailing zeros, but whoever writes 1.500 may mean 1,500.
+fn check_isolation(cell: Str, place: Place) {
+  (_, some(fraction)) = cell.cut('.') else return
+  if fraction.skip(0, digits) > 2 {
+    fail place.mistake("isolation_m: must be a number with at most 2 decimal places")
+  }
 }
 
 fn flowering(first: Day, last: Day, place: Place) -> Flowering {

@@ -12,8 +12,16 @@ pub fn Place.mistake(self, message: Str) -> BadInput { BadInput { place: self, m
 
 pub fn BadInput.describe(self) -> Text { "{@place.file}, line {@place.line}: {@message}" }
 
-// Every one of T's columns has to be there, so that a misspelled one can't pass for blanks.
 pub fn Table.each_row<T: csv.Csv + Owned>(self, handle: fn(T, Place) fails BadInput) {
+  @each_row_with_cells<T>((row, _, place) => handle(row, place))
+}
+
+// Also passes the reader, which has the row's cells as they were written. Every one of T's columns
+// has to be there, so that a misspelled one can't pass for blanks.
+pub fn Table.each_row_with_cells<T: csv.Csv + Owned>(
+  self,
+  handle: fn(T, csv.Reader, Place) fails BadInput,
+) {
   {
     columns = csv.column_names<T>()
     text = with_other_headings_numbered(@text, columns)
@@ -25,7 +33,7 @@ pub fn Table.each_row<T: csv.Csv + Owned>(self, handle: fn(T, Place) fails BadIn
 
     while reader.next() {
       if reader.row.all(cell => cell.is_blank()) { continue }
-      handle(reader.decode<T>(csv.RecordOptions { trim_cells: true }), @place(reader.line))
+      handle(reader.decode<T>(csv.RecordOptions { trim_cells: true }), reader, @place(reader.line))
     }
   } catch e {
     fail match e {
