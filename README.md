@@ -34,6 +34,9 @@ below, and any others are ignored. Only the cells marked * may be blank.
 | plots.csv | plot, x_m, y_m, width_m, length_m | A rectangle from (x, y) to (x + width, y + length) |
 | cages.csv | cage, area_m2 | An insect cage, and the ground that it covers |
 
+A file that's cut off inside its last number, so that 86 becomes 8, can't be noticed, and is planned
+as it stands.
+
 ## How it decides
 - **Tests.** A sample's latest test, and all its tests from at most 90 days before that, count as one
   test, with their counts added, on the latest date. The same is then done with the tests that are
@@ -42,8 +45,12 @@ below, and any others are ignored. Only the cells marked * may be blank.
 - **Due date.** Germination falls from a sample's latest test in a straight line on the probit scale,
   at its species' rate, or faster if its own tests say so. It's due on the first day that it's below
   its threshold, or that its spare seed is too little for the plants that it needs.
+- **Trend.** A sample's own rate is taken from its best result onward, and the earliest of equally
+  good results counts as the best. **So a long steady record can hide a recent fall.** With 98% in
+  1990, 98% in 2020 and 90% in 2026, the fall is spread over 36 years, and not 6.
 - **Order.** The sample that's due first is the most urgent, and goes in the first season that has a
-  spot for it. One that can wait for the season after the plan isn't sown.
+  spot for it. One that can wait for the season after the plan isn't due, and isn't sown even if there
+  are spare plots. Planning more seasons, with `--seasons`, brings such samples in.
 - **Spot.** A plot or a cage holds one sample in a season. A sample gets the smallest safe plot, and a
   cage only if no plot is safe in the open. Failing that, one other planting may be moved to make
   room, but not one that's more urgent than a sample which the season has already turned away. So a

@@ -23,7 +23,8 @@ All three are now fixed.
    "two columns have the same name".
 
 ### For the owner to decide
-Each of these is as README.md or NOTES.md describes it, but could cost a sample.
+Each of these was as README.md or NOTES.md described it, but could cost a sample. The owner has since
+settled them all: 3, 7 and the distance in 8 are changed, and the rest stay.
 1. **A sample can be late though another layout had room for it.** Onions need 100 m, and there are
    three beds at 0, 60 and 120 m. The first onion gets the middle one. It's normally moved over for a
    second onion, but not if any sample between them in urgency was turned away, even a maize that
