@@ -104,6 +104,8 @@ pub proof fn plants_could_be_close(a: Plot, b: Plot, distance: Distance) {
 
   on_a = nearest_point(a, Point { x: b.x.units, y: b.y.units })
   on_b = nearest_point(b, on_a)
+
+  // On each axis, the points are just the plots' gap apart.
   prove (on_a.x - on_b.x).abs() == gap(a.x, a.width, b.x, b.width)
   prove (on_a.y - on_b.y).abs() == gap(a.y, a.length, b.y, b.length)
 

@@ -122,6 +122,8 @@ fn combined(tests: [GerminationTest]) -> List<GerminationTest> {
     date = by_date[end - 1].date
     first = by_date[..end].partition_point(each => time.days_between(each.date, date) > batch_days)
     batches = by_date[first..end]
+
+    // The dates are in order, so no batch outside this run counts toward its date.
     prove every i, each in by_date { counts_toward(each, date) == (first <= i < end) }
     prove by_date.filter(batch => counts_toward(batch, date)) == batches by {
       prove by_date == by_date[..first] + batches + by_date[end..]
@@ -192,9 +194,7 @@ pub proof fn order_is_ignored(a: [GerminationTest], b: [GerminationTest], sigma:
   require is_permutation(a, b)
   claim identical(forecast(a, sigma), forecast(b, sigma))
 
-  prove every total in combined(b) { adds_up(total, a) } by {
-    permutation_filter(a, b, batch => counts_toward(batch, total.date))
-  }
+  prove every total in combined(b) { adds_up(total, a) }
 
   history_is_unique(combined(a), combined(b), a, 0)
 }
@@ -214,7 +214,6 @@ proof fn history_is_unique(
   if done < a.size { next_is_no_later(a, b, batches, done) }
   if done < b.size {
     next_is_no_later(b, a, batches, done)
-    prove a[a.size - done - 1] == b[b.size - done - 1]
     history_is_unique(a, b, batches, done + 1)
   }
 }
