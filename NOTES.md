@@ -1,24 +1,35 @@
 # Notes
 
 ## Open questions about the spec
-None.
+1. Should a biennial in the plan's last season leave room for a more urgent sample that the plan
+   couldn't sow? For now it doesn't, since that sample gets no spot in this plan, and so blocks
+   nothing. But the biennial may then hold the plot that it needs in the season after. Planning one
+   more season shows this, so it's safest not to sow from a plan of one season.
 
 ## Rules that must always hold
-1. Samples that can cross never flower together within their isolation distance, unless caged.
+1. Samples that can cross never flower together within their isolation distance, unless caged,
+   whenever each was sown.
 2. My reserve is never sown.
 3. Enough seed is sown to allow for poor germination, or I'm told that the planting is short.
 4. A sample is never postponed in favor of a less urgent one that needs the same plot, cage or
    distance. It only waits if each plot and cage that it could really use is blocked by a more urgent
-   sample. One that would wait just the same without the less urgent ones isn't postponed in their
-   favor.
+   sample, in a season when it would need them. One that would wait just the same without the less
+   urgent ones isn't postponed in their favor. One that's already growing is more urgent than any
+   other.
 5. No plot or cage is booked twice in a season, or given a planting that's too big for it. Every cage
-   in the plan covers its planting and fits on its plot.
-6. No sample is overlooked: each is sown in time, isn't due yet, or is listed as too late or untested.
+   in the plan covers its planting and fits on its plot. A biennial has its plot to itself from sowing
+   to harvest, even if that's in the season after the plan.
+6. No sample is overlooked: each is sown in time, is already growing, isn't due yet, or is listed as
+   too late or untested.
 7. The order of the rows in tests.csv never changes the plan.
 
 ## Other rules
-- A sample is sown, flowers and is harvested in one season. Crops that stay in the ground for longer,
-  and second sowings in one year, aren't planned.
+- An annual is sown, flowers and is harvested in one season. A biennial holds one plot for two, and
+  only flowers, or holds a cage, in the second. Crops that stay in the ground for longer, and second
+  sowings in one year, aren't planned.
+- A biennial's seeds and lateness go by the season that sows it.
+- If any species is biennial, even one with no samples, the season after the plan counts toward the
+  limit of the year 9999.
 - Of samples that are due on the same day, or are all overdue, the one with the lowest germination
   goes first, and then the first by name.
 - A sample that's already too late keeps its place, even when that makes the next one late too.
@@ -36,7 +47,16 @@ None.
   the room".
 - A short planting is given as much ground as a full one, even if it's expected to give one plant. If
   not even one is expected, nothing is sown, and the sample is listed as too late.
+- Only an annual is moved to make room, and only for another annual.
 - Once a season has turned a sample away, its more urgent plantings are no longer moved to make room.
+  A biennial that can't be sown in a season counts as turned away by the next one too, unless the
+  first had no free plot that was large enough for it.
+- A sample in growing.csv flowers in season 1, on just that plot and in that cage. It isn't sown
+  again, or listed as late, not due or untested, but it counts in the first line's total.
+- In growing.csv, these are mistakes: an unknown or repeated sample, plot or cage, an annual, a plot or
+  cage that doesn't fit, and two rows that aren't kept apart. A wind-pollinated sample may be in a
+  cage there. It holds the cage, but isn't kept apart by it.
+- A growing.csv that's there but can't be read, even a link to nothing, is an unreadable file.
 - "Germ." is the estimate for that season's first day in a season's table, and for the plan's first
   day elsewhere.
 - Names match whatever their case, their invisible characters, and the kind and number of spaces
