@@ -1,5 +1,5 @@
 // One season's plantings, indexed so that a free spot is quick to find among thousands of them.
-import ./field { Cage, Coordinate, Field, Plot }
+import ./field { Cage, Coordinate, Field, Plot, SquareMeters }
 import ./planting { Crop, Planting, Spot, can_grow_together, is_large_enough }
 
 // Every planting is on one of the field's plots, has enough ground, and is in no other's way.
@@ -20,6 +20,7 @@ pub type Layout {
   pub readonly plantings: List<Planting>,
   is_plot_taken: List<Bool>,
   is_cage_taken: List<Bool>,
+  largest_free_area: SquareMeters?,
   by_place: List<Placed>,  // so that plantings which are close in the field tend to be close here
 }
   claim is_sound(@field, @plantings)
@@ -27,6 +28,10 @@ pub type Layout {
     and every i, plot in @field.plots { @is_plot_taken[i] == uses_plot(@plantings, plot) }
   claim @is_cage_taken.size == @field.cages.size
     and every i, cage in @field.cages { @is_cage_taken[i] == uses_cage(@plantings, cage) }
+  claim every plot in @field.plots {
+    uses_plot(@plantings, plot) or (@largest_free_area is some(largest) and plot.area() <= largest)
+  }
+
   claim every each in @by_place { each.at < @plantings.size }
   claim every at in 0..@plantings.size {
     any each in @by_place { each.at == at }
@@ -60,7 +65,19 @@ pub fn Layout.new(field: Field, take plantings: List<Planting>) -> Layout {
   by_place.sort_by_int(each => each.place)
   is_plot_taken = field.plots.map(plot => plots.has(plot.name))
   is_cage_taken = field.cages.map(cage => cages.has(cage.name))
-  Layout { field, plantings, is_plot_taken, is_cage_taken, by_place }
+  largest_free_area = largest_free(field.plots, is_plot_taken)
+  Layout { field, plantings, is_plot_taken, is_cage_taken, largest_free_area, by_place }
+}
+
+fn largest_free(plots: [Plot], is_taken: [Bool]) -> SquareMeters? {
+  require is_taken.size == plots.size
+
+  var largest: SquareMeters? = none
+  for i, plot in plots {
+    if not is_taken[i] { largest = max(largest else 0, plot.area()) }
+  }
+
+  largest
 }
 
 pub fn Layout.is_full(self) -> Bool {
@@ -68,7 +85,7 @@ pub fn Layout.is_full(self) -> Bool {
     every plot in @field.plots { uses_plot(@plantings, plot) }
   }
 
-  not @is_plot_taken.has(false)
+  @largest_free_area is none
 }
 
 // Here and below, `without` is the position of a planting that's taken to have been dug up.

@@ -2,7 +2,7 @@
 import ./bank { Bank, Sample }
 import ./calendar { Calendar }
 import ./field { Field }
-import ./layout { is_usable }
+import ./layout { Layout, is_usable }
 import ./outlook {
   Outlook, can_give, is_due_by, never_rises, has_right_due_date, has_right_sowings, is_right_for,
   wants_a_spot,
@@ -169,8 +169,8 @@ fn book(field: Field, outlooks: [Outlook], calendar: Calendar) -> List<Entry> {
     }
   })
 
-  prove every at, plantings in seasons {
-    every each in plantings {
+  prove every at, layout in seasons {
+    every each in layout.plantings {
       each.rank < entries.size and planting_in(entries[each.rank], at) == each
     }
   }
@@ -180,7 +180,7 @@ fn book(field: Field, outlooks: [Outlook], calendar: Calendar) -> List<Entry> {
   } by {
     more_plantings_crowd_too(
       field,
-      seasons[at],
+      seasons[at].plantings,
       plantings_in(entries, at),
       rank,
       requests[rank].crop,
@@ -201,20 +201,20 @@ proof fn more_plantings_crowd_too(
   claim if is_crowded_out(field, fewer, rank, crop) { is_crowded_out(field, more, rank, crop) }
 }
 
-fn fate_of(rank: Size, waiting: Outlook, seasons: [List<Planting>]) -> Fate? {
+fn fate_of(rank: Size, waiting: Outlook, seasons: [Layout]) -> Fate? {
   claim match result {
     some(fate) => fate is :sown(booking)
       and booking.season < min(seasons.size, waiting.sowings.size)
       and booking.planting.rank == rank
-      and seasons[booking.season].has(booking.planting)
+      and seasons[booking.season].plantings.has(booking.planting)
       and booking.sowing == waiting.sowings[booking.season]
-    none => every at, plantings in seasons {
-      at >= waiting.sowings.size or not is_planted(plantings, rank)
+    none => every at, layout in seasons {
+      at >= waiting.sowings.size or not is_planted(layout.plantings, rank)
     }
   }
 
-  for at, plantings in seasons.first_items(waiting.sowings.size) {
-    planting = plantings.first_where(each => each.rank == rank) else continue
+  for at, layout in seasons.first_items(waiting.sowings.size) {
+    planting = layout.plantings.first_where(each => each.rank == rank) else continue
     return :sown(Booking { season: at, planting, sowing: waiting.sowings[at] })
   }
 

@@ -2,8 +2,12 @@ import ./field { Cage, Plot }
 import ./fixtures { onion, plot_at }
 import ./planting { Flowering, Pollinator }
 
+fn planted(ground: Field, requests: [Request], season_count: Size) -> List<List<Planting>> {
+  schedule(ground, requests, season_count).map(layout => copy layout.plantings)
+}
+
 fn ranks_by_season(plots: [Plot], requests: [Request]) -> Text {
-  seasons = schedule(Field(plots, []), requests, 3)
+  seasons = planted(Field(plots, []), requests, 3)
   "{seasons.map(plantings => plantings.map(each => each.rank))}"
 }
 
@@ -106,7 +110,7 @@ test "by a plain model, every planting is safe and no sample waits that had a sp
   requests = drawn.map(each => each.request())
 
   var sown = Set<Int>()
-  for at, plantings in schedule(ground, requests, 3) {
+  for at, plantings in planted(ground, requests, 3) {
     for each in plantings {
       others = plantings.filter(other => other.rank != each.rank)
       expect model_choices(ground, others, each.rank, requests[each.rank].crop).has(each)
@@ -128,7 +132,7 @@ test "by a plain model, no single move had room for the first sample that's turn
 ) {
   ground = field_of(plot_sizes, cage_sizes)
   crops = drawn.map(each => each.request().crop).filter(crop => ground.has_plot_of(crop.area))
-  plantings = schedule(ground, crops.map(crop => Request { crop, sowable_seasons: 1 }), 1)[0]
+  plantings = planted(ground, crops.map(crop => Request { crop, sowable_seasons: 1 }), 1)[0]
 
   var rank = 0
   while plantings.get(rank)?.rank == rank { rank += 1 }
@@ -158,7 +162,7 @@ test "by a plain model, a planting that's added or moved gets the smallest cage 
 
   var before = List<Planting>()
   for count in 1..=requests.size {
-    after = schedule(ground, requests[..count], 1)[0]
+    after = planted(ground, requests[..count], 1)[0]
     for placed in after.filter(each => not before.has(each)) {
       others = after.filter(other => other.rank != placed.rank)
       choices = model_choices(ground, others, placed.rank, placed.crop)

@@ -1,4 +1,4 @@
-// Fits samples into one season, most urgent first.
+// Fits one more sample into a season, after all the more urgent ones.
 import ./field { Cage, Field, Plot }
 import ./layout { Layout, is_sound, is_usable }
 import ./planting { Crop, Planting, Spot, can_grow_together, is_in_the_way, is_large_enough }
@@ -25,69 +25,12 @@ pub spec fn is_ruled_out(
     or any other in plantings { other.rank < rank and is_in_the_way(other, crop, plot, cage) }
 }
 
-// Returns the season's plantings, most urgent first.
-pub fn fill(field: Field, candidates: [Candidate]) -> List<Planting> {
-  proved require every i in 0..candidates.size {
-    every j in 0..i { candidates[j].rank < candidates[i].rank }
-  }
-
-  claim is_sound(field, result)
-  claim every i in 0..result.size {
-    every j in 0..i { result[j].rank < result[i].rank }
-  }
-
-  claim every each in result {
-    any candidate in candidates { candidate.rank == each.rank and candidate.crop == each.crop }
-  }
-
-  claim every candidate in candidates {
-    (any each in result { each.rank == candidate.rank })
-      or is_crowded_out(field, result, candidate.rank, candidate.crop)
-  }
-
-  // A backlog holds the same crop many times over, and what crowded one out crowds out the rest.
-  var layout = Layout(field, []), turned_away = Set<Crop>()
-
-  // Once a sample is turned away, the more urgent ones stay where they are. Moving one later could
-  // open up the very spot that it lacked, and hand that to a less urgent sample.
-  var settled_before = 0
-  for at, candidate in candidates {
-    invariant layout.field == field
-    invariant every each in layout.plantings {
-      every i in at..candidates.size { each.rank < candidates[i].rank }
-    }
-
-    invariant every i in at..candidates.size { settled_before <= candidates[i].rank }
-    invariant every crop in turned_away {
-      is_crowded_out(field, layout.plantings, settled_before, crop)
-    }
-
-    invariant every i in 0..at {
-      (any each in layout.plantings { each.rank == candidates[i].rank })
-        or (candidates[i].rank <= settled_before
-          and is_crowded_out(field, layout.plantings, candidates[i].rank, candidates[i].crop))
-    }
-
-    if turned_away.has(candidate.crop) {
-      settled_before = candidate.rank
-    } else if with_added(layout, settled_before, candidate) is some(plantings) {
-      layout = Layout(field, plantings)
-      if layout.is_full() { break }
-    } else {
-      settled_before = candidate.rank
-      turned_away.add(candidate.crop)
-    }
-  }
-
-  layout.plantings
-}
-
 fn Candidate.planted_at(self, spot: Spot) -> Planting {
   Planting { rank: @rank, crop: @crop, spot }
 }
 
 // Fits a candidate in, if need be by giving one planting another plot or cage in the same season.
-fn with_added(layout: Layout, settled_before: Int, candidate: Candidate) -> List<Planting>? {
+pub fn with_added(layout: Layout, settled_before: Int, candidate: Candidate) -> List<Planting>? {
   proved require every each in layout.plantings { each.rank < candidate.rank }
   claim match result {
     some(plantings) => is_sound(layout.field, plantings)

@@ -1,12 +1,14 @@
 import ./fixtures { cage_of, onion, plot_at }
 import ./planting { Flowering }
+import ./schedule { Request }
 
 const bean = Crop { ..onion, species: 1, isolation: 0 }
 
 // Fills a season with these crops, most urgent first, and says where each one went.
 fn layout(plots: [Plot], cages: [Cage], crops: [Crop]) -> Text {
-  candidates = List.filled_by(crops.size, rank => Candidate { rank, crop: crops[rank] })
-  fill(Field(plots, cages), candidates).map(describe).join(" ")
+  ground = Field(plots, cages)
+  requests = crops.map(crop => Request { crop, sowable_seasons: 1 })
+  schedule.schedule(ground, requests, 1)[0].plantings.map(describe).join(" ")
 }
 
 fn describe(each: Planting) -> Text {
