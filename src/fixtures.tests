@@ -14,7 +14,11 @@ pub const onion = Crop {
   isolation: 100,
   flowering: Flowering { first: 60, last: 90 },
   area: 20,
+  life_cycle: :annual,
 }
+
+// A biennial that can cross with the onion.
+pub const leek = Crop { ..onion, species: 4, crosses_with: [0], life_cycle: :biennial }
 
 // Returns a plot that's 10 m wide, in a row along the x axis.
 pub fn plot_at(x: Coordinate, length: Side = 10) -> Plot {

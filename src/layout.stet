@@ -1,5 +1,5 @@
 // One season's plantings, indexed so that a free spot is quick to find among thousands of them.
-import ./field { Cage, Coordinate, Field, Plot, SquareMeters }
+import ./field { Area, Cage, Coordinate, Field, Plot, SquareMeters }
 import ./planting { Crop, Planting, Spot, can_grow_together, is_large_enough }
 
 // Every planting is on one of the field's plots, has enough ground, and is in no other's way.
@@ -88,6 +88,20 @@ pub fn Layout.is_full(self) -> Bool {
   @largest_free_area is none
 }
 
+pub fn Layout.has_free_plot_of(self, area: Area) -> Bool {
+  claim result or every plot in @field.plots { plot.area() < area or uses_plot(@plantings, plot) }
+
+  @largest_free_area is some(largest) and area <= largest
+}
+
+// `i` is a position in the field's list of plots.
+pub fn Layout.is_free(self, i: Size) -> Bool {
+  require i < @field.plots.size
+  claim result == not uses_plot(@plantings, @field.plots[i])
+
+  not @is_plot_taken[i]
+}
+
 // Here and below, `without` is the position of a planting that's taken to have been dug up.
 pub spec fn can_have_cage(plantings: [Planting], without: Size?, crop: Crop, cage: Cage) -> Bool {
   crop.area <= cage.area
@@ -106,6 +120,19 @@ pub spec fn can_have_plot(
       or (other.spot.plot.name != plot.name
         and (not crop.is_rival(other.crop) or crop.is_isolated(plot, cage is not none, other)))
   }
+}
+
+pub spec fn can_join(layout: Layout, without: Size?, added: Planting) -> Bool {
+  is_usable(layout.field, added.spot, added.crop) and every at, other in layout.plantings {
+    at == without or (can_grow_together(other, added) and can_grow_together(added, other))
+  }
+}
+
+pub fn Layout.add(edit self, added: Planting) {
+  proved require can_join(self, none, added)
+  claim @field == old @field and @plantings == old @plantings + [added]
+
+  self = Layout(@field, @plantings + [added])
 }
 
 // Returns the cages that are worth trying, best first. Cages are scarce, so having none leads. The
@@ -141,23 +168,27 @@ pub fn Layout.cages_for(self, crop: Crop, without: Size?) -> List<Cage?> {
 }
 
 // Returns the plots where a crop could grow in this cage or in the open, best first. It stops at
-// `limit` of them, and only tries those that `is_promising` allows.
+// `limit` of them, and only tries those that `is_promising` allows, given their positions too.
 pub fn Layout.plots_for(
   self,
   crop: Crop,
   cage: Cage?,
   without: Size?,
   limit: Size?,
-  is_promising: fn(Plot) -> Bool,
+  is_promising: fn(Size, Plot) -> Bool,
 ) -> List<read Plot> {
   proved require if without is some(at) { at < @plantings.size }
   claim every plot in result {
     @field.plots.has(plot) and can_have_plot(@plantings, without, crop, plot, cage)
   }
 
+  claim every plot in result {
+    any i, each in @field.plots { each == plot and is_promising(i, plot) }
+  }
+
   claim if result.is_empty() and without is none {
-    every plot in @field.plots {
-      not is_promising(plot) or not can_have_plot(@plantings, none, crop, plot, cage)
+    every i, plot in @field.plots {
+      not is_promising(i, plot) or not can_have_plot(@plantings, none, crop, plot, cage)
     }
   }
 
@@ -173,7 +204,7 @@ pub fn Layout.plots_for(
     if (is_freed or not @is_plot_taken[i])
         and crop.area <= plot.area()
         and plot.holds(cage)
-        and is_promising(plot)
+        and is_promising(i, plot)
         and @is_clear(rivals, crop, plot, is_caged) {
       plots.push(plot)
       if plots.size == limit { break }

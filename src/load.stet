@@ -81,6 +81,7 @@ fn load_species(source: Table, edit names: Names) -> List<Species> {
       isolation: row.isolation_m,
       flowering: flowering(row.flowers_from, row.flowers_to, place),
       area: row.area_m2,
+      life_cycle: :annual,
     }
 
     species.push(Species { row, crop })

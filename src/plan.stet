@@ -8,7 +8,7 @@ import ./outlook {
   wants_a_spot,
 }
 import ./planting { Crop, Planting, can_grow_together }
-import ./schedule { Request, is_planted }
+import ./schedule { Request }
 import ./season { is_crowded_out }
 import ./sowing { Sowing }
 
@@ -19,9 +19,14 @@ pub data Entry { outlook: Outlook, fate: Fate }
 
 pub type Fate = sown(Booking) | unsown(Obstacle) | not_due
 
+// `season` is the one that sows it, and `planting` is how it stands when it flowers.
 pub data Booking { season: Size, planting: Planting, sowing: Sowing }
 
 pub type Obstacle = no_spare_seed | too_weak | no_plot | no_room
+
+pub fn Booking.flowering_season(self) -> Int {
+  @season + @planting.crop.life_cycle.seasons_to_flower
+}
 
 // A booking is for its own sample's needs, and sows the right amount of its seed for its season.
 spec fn is_well_booked(field: Field, calendar: Calendar, entry: Entry) -> Bool {
@@ -30,6 +35,7 @@ spec fn is_well_booked(field: Field, calendar: Calendar, entry: Entry) -> Bool {
   booking.season < calendar.season_count()
     and wants_a_spot(entry.outlook, calendar, booking.season)
     and booking.planting.crop == sample.crop
+    and booking.planting.is_flowering
     and is_usable(field, booking.planting.spot, sample.crop)
     and is_right_for(booking.sowing, sample, calendar, booking.season)
 }
@@ -61,10 +67,16 @@ spec fn misses_its_due_date(entry: Entry, calendar: Calendar) -> Bool {
       and not is_due_by(entry.outlook, calendar, booking.season))
 }
 
+// Two samples don't share a plot in any season from sowing to harvest. If they flower in the same
+// season, then nor do they share a cage or pollen.
 spec fn are_apart(a: Entry, b: Entry) -> Bool {
   :sown(first) = a.fate else return true
   :sown(second) = b.fate else return true
-  first.season != second.season or can_grow_together(first.planting, second.planting)
+  (first.planting.spot.plot.name != second.planting.spot.plot.name
+      or first.flowering_season() < second.season
+      or second.flowering_season() < first.season)
+    and (first.flowering_season() != second.flowering_season()
+      or can_grow_together(first.planting, second.planting))
 }
 
 // A sample that could be sown in this season, and hasn't been by its end, has no spot in it.
@@ -76,9 +88,11 @@ spec fn waits_fairly(
   at: Int,
 ) -> Bool {
   entry = entries.get(rank) else return false
+  crop = entry.outlook.sample.crop
+  in_flower = plantings_in(entries, at + crop.life_cycle.seasons_to_flower)
   not wants_a_spot(entry.outlook, calendar, at)
     or (entry.fate is :sown(booking) and booking.season <= at)
-    or is_crowded_out(field, plantings_in(entries, at), rank, entry.outlook.sample.crop)
+    or is_crowded_out(field, plantings_in(entries, at), in_flower, rank, crop)
 }
 
 spec fn plantings_in(entries: [Entry], at: Int) -> [Planting] {
@@ -86,7 +100,9 @@ spec fn plantings_in(entries: [Entry], at: Int) -> [Planting] {
 }
 
 spec fn planting_in(entry: Entry, at: Int) -> Planting? {
-  if entry.fate is :sown(booking) and booking.season == at { booking.planting } else { none }
+  :sown(booking) = entry.fate else return none
+  if booking.flowering_season() == at { return booking.planting }
+  if booking.season == at { booking.planting.first_year() } else { none }
 }
 
 spec fn keeps_the_rules(field: Field, calendar: Calendar, entries: [Entry]) -> Bool {
@@ -175,47 +191,28 @@ fn book(field: Field, outlooks: [Outlook], calendar: Calendar) -> List<Entry> {
     }
   }
 
-  prove every at in 0..seasons.size {
-    every rank in 0..entries.size { waits_fairly(field, calendar, entries, rank, at) }
-  } by {
-    more_plantings_crowd_too(
-      field,
-      seasons[at].plantings,
-      plantings_in(entries, at),
-      rank,
-      requests[rank].crop,
-    )
-  }
-
   entries
 }
 
-proof fn more_plantings_crowd_too(
-  field: Field,
-  fewer: [Planting],
-  more: [Planting],
-  rank: Int,
-  crop: Crop,
-) {
-  require every each in fewer { more.has(each) }
-  claim if is_crowded_out(field, fewer, rank, crop) { is_crowded_out(field, more, rank, crop) }
-}
-
 fn fate_of(rank: Size, waiting: Outlook, seasons: [Layout]) -> Fate? {
+  require waiting.sowings.size < seasons.size
+  spec delay = waiting.sample.crop.life_cycle.seasons_to_flower
   claim match result {
     some(fate) => fate is :sown(booking)
-      and booking.season < min(seasons.size, waiting.sowings.size)
+      and booking.season < waiting.sowings.size
       and booking.planting.rank == rank
-      and seasons[booking.season].plantings.has(booking.planting)
+      and booking.planting.is_flowering
+      and seasons[booking.season + delay].plantings.has(booking.planting)
       and booking.sowing == waiting.sowings[booking.season]
-    none => every at, layout in seasons {
-      at >= waiting.sowings.size or not is_planted(layout.plantings, rank)
+    none => every at in 0..waiting.sowings.size {
+      every each in seasons[at + delay].plantings { each.rank != rank or not each.is_flowering }
     }
   }
 
-  for at, layout in seasons.first_items(waiting.sowings.size) {
-    planting = layout.plantings.first_where(each => each.rank == rank) else continue
-    return :sown(Booking { season: at, planting, sowing: waiting.sowings[at] })
+  for at, sown in waiting.sowings {
+    in_flower = seasons[at + waiting.sample.crop.life_cycle.seasons_to_flower].plantings
+    planting = in_flower.first_where(each => each.rank == rank and each.is_flowering) else continue
+    return :sown(Booking { season: at, planting, sowing: sown })
   }
 
   none

@@ -9,6 +9,12 @@ pub data Flowering { first: Day, last: Day } where first <= last
 
 pub type Pollinator = insects | wind
 
+// How many seasons after its sowing a crop flowers, and is harvested.
+pub table LifeCycle | seasons_to_flower: Size {
+  annual            | 0
+  biennial          | 1
+}
+
 // All that decides where a sample can grow. `species` and `crosses_with` are species' numbers.
 pub data Crop {
   species: Size,
@@ -17,12 +23,22 @@ pub data Crop {
   isolation: Distance,
   flowering: Flowering,
   area: Area,
+  life_cycle: LifeCycle,
 }
 
 pub data Spot { plot: Plot, cage: Cage? }
 
-// `rank` is the sample's place in the order of urgency, where 0 is the most urgent.
-pub data Planting { rank: Size, crop: Crop, spot: Spot }
+// A sample as it stands in one season. `rank` is its place in the order of urgency, where 0 is the
+// most urgent.
+pub data Planting { rank: Size, crop: Crop, spot: Spot, is_flowering: Bool = true }
+  where is_flowering or (crop.life_cycle is :biennial and spot.cage is none)
+
+// Returns a biennial as it stands in the season that sows it, when it only needs its plot.
+pub fn Planting.first_year(self) -> Planting {
+  require @crop.life_cycle is :biennial
+
+  Planting { ..self, spot: Spot { plot: @spot.plot, cage: none }, is_flowering: false }
+}
 
 // It's enough for one of two species to name the other.
 pub fn Crop.can_cross(self, other: Crop) -> Bool {
@@ -46,7 +62,7 @@ pub fn Crop.is_isolated(self, plot: Plot, is_caged: Bool, rival: Planting) -> Bo
 pub fn Crop.needs_distance(self, is_caged: Bool, rival: Planting) -> Bool {
   cages_work = @pollinator is :insects and rival.crop.pollinator is :insects
   if cages_work and (is_caged or rival.spot.cage is not none) { return false }
-  max(@isolation, rival.crop.isolation) > 0
+  rival.is_flowering and max(@isolation, rival.crop.isolation) > 0
 }
 
 // The planting fits on its plot, and any cage both covers the planting and fits on the plot.
@@ -55,7 +71,7 @@ pub spec fn is_large_enough(plot: Plot, cage: Cage?, crop: Crop) -> Bool {
     and (if cage is some(used) { crop.area <= used.area <= plot.area() } else { true })
 }
 
-// Says whether `other` stops a crop from growing on this plot, in this cage or in the open.
+// Says whether `other` stops a crop from flowering on this plot, in this cage or in the open.
 pub fn is_in_the_way(other: Planting, crop: Crop, plot: Plot, cage: Cage?) -> Bool {
   other.spot.plot.name == plot.name
     or (cage is some(mine) and other.spot.cage is some(theirs) and mine.name == theirs.name)
@@ -63,6 +79,7 @@ pub fn is_in_the_way(other: Planting, crop: Crop, plot: Plot, cage: Cage?) -> Bo
 }
 
 pub fn can_grow_together(a: Planting, b: Planting) -> Bool {
+  if not b.is_flowering { return a.spot.plot.name != b.spot.plot.name }
   not is_in_the_way(a, b.crop, b.spot.plot, b.spot.cage)
 }
 
@@ -71,6 +88,7 @@ pub fn can_grow_together(a: Planting, b: Planting) -> Bool {
 pub proof fn no_pollen_is_shared(a: Planting, b: Planting, day: Int) {
   require can_grow_together(a, b) or can_grow_together(b, a)
   require a.crop.species == b.crop.species or a.crop.crosses_with.has(b.crop.species)
+  require a.is_flowering, b.is_flowering
   require a.crop.flowering.first <= day <= a.crop.flowering.last
   require b.crop.flowering.first <= day <= b.crop.flowering.last
   claim if a.spot.plot.is_within(a.crop.isolation, b.spot.plot)
@@ -87,6 +105,7 @@ pub proof fn no_pollen_is_shared(a: Planting, b: Planting, day: Int) {
 pub proof fn nothing_else_is_in_the_way(other: Planting, crop: Crop, plot: Plot, cage: Cage?) {
   require is_in_the_way(other, crop, plot, cage), other.spot.plot.name != plot.name
   require cage is none or cage?.name != other.spot.cage?.name
+  claim other.is_flowering
   claim crop.species == other.crop.species
     or crop.crosses_with.has(other.crop.species)
     or other.crop.crosses_with.has(crop.species)

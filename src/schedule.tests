@@ -1,9 +1,9 @@
 import ./field { Cage, Plot }
-import ./fixtures { onion, plot_at }
-import ./planting { Flowering, Pollinator }
+import ./fixtures { cage_of, leek, onion, plot_at }
+import ./planting { Flowering, LifeCycle, Pollinator }
 
 fn planted(ground: Field, requests: [Request], season_count: Size) -> List<List<Planting>> {
-  schedule(ground, requests, season_count).map(layout => copy layout.plantings)
+  schedule(ground, requests, season_count)[..season_count].map(layout => copy layout.plantings)
 }
 
 fn ranks_by_season(plots: [Plot], requests: [Request]) -> Text {
@@ -30,6 +30,72 @@ test "a sample that fits no plot doesn't stop others from moving over" {
   expect ranks_by_season(plots, [request, huge, request]) == "[[0, 2], [], []]"
 }
 
+// Plans two seasons, and says what stands in them and in the next. First years are in brackets.
+fn standing(plots: [Plot], cages: [Cage], crops: [Crop]) -> List<Text> {
+  ground = Field(plots, cages)
+  requests = crops.map(crop => Request { ..request, crop })
+  schedule(ground, requests, 2).map(layout => layout.plantings.map(describe).join(" "))
+}
+
+fn describe(each: Planting) -> Text {
+  cage = if each.spot.cage is some(used) { "+{used.name}" } else { "" }
+  text = "{each.rank}:{each.spot.plot.name}{cage}"
+  if each.is_flowering { text } else { "({text})" }
+}
+
+const bean = Crop { ..onion, species: 1, isolation: 0 }
+const parsley = Crop { ..bean, species: 2, life_cycle: :biennial }
+
+test "a biennial holds its plot for two seasons, even past the plan's last" {
+  expect standing([plot_at(0)], [], [leek, bean]) == ["(0:x0)", "0:x0", ""]
+  expect standing([plot_at(0)], [], [bean, leek]) == ["0:x0", "(1:x0)", "1:x0"]
+}
+
+test "a biennial only needs its distance or its cage when it flowers" {
+  plots = [plot_at(0), plot_at(20), plot_at(40), plot_at(60)]
+  expect standing(plots, [], [leek, onion, onion]) == ["(0:x0) 1:x20", "0:x0", ""]
+  expect standing(plots, [cage_of(20)], [leek, leek, onion, onion])
+    == ["(0:x0) (1:x20) 2:x40 3:x60+cage20", "0:x0 1:x20+cage20", ""]
+}
+
+test "a biennial waits rather than take what a more urgent sample gets in the next season" {
+  plots = [plot_at(0), plot_at(20), plot_at(40)]
+  expect standing(plots, [], [onion, onion, leek]) == ["0:x0", "1:x0 (2:x20)", "2:x20"]
+  expect standing(plots, [], [onion, onion, parsley]) == ["0:x0 (2:x20)", "1:x0 2:x20", ""]
+  expect standing(plots, [cage_of(20)], [onion, onion, onion, onion, leek])
+    == ["0:x0 1:x20+cage20", "2:x0 3:x20+cage20 (4:x40)", "4:x40"]
+}
+
+test "a biennial isn't moved, and nothing is moved for one" {
+  // Each time, the last sample would fit if the one on x0 in the second season took the cage.
+  plots = [plot_at(0, 2), plot_at(20, 3), plot_at(40, 5)]
+  large = Crop { ..onion, area: 50 }
+  expect standing(plots, [cage_of(30)], [leek, large, large]) == ["(0:x0) 1:x40", "0:x0", ""]
+  expect standing(plots, [cage_of(30)], [onion, onion, onion, Crop { ..leek, area: 50 }])
+    == ["0:x0 1:x20+cage30", "2:x0 (3:x40)", "3:x40"]
+}
+
+// In the second season, the last onion only fits if the first there moves from x60 to an end.
+fn second_season_with(biennial: Crop) -> Text {
+  ground = Field([plot_at(60, 2), plot_at(0, 3), plot_at(120, 3), plot_at(70, 9)], [])
+  wide_ranging = Crop { ..onion, isolation: 500, area: 90 }
+  requests = [
+    Request { ..request, crop: wide_ranging },
+    request,
+    Request { crop: biennial, sowable_seasons: 1 },
+    request,
+  ]
+  schedule(ground, requests, 2)[1].plantings.map(describe).join(" ")
+}
+
+test "nothing moves in the season that kept a more urgent biennial from flowering" {
+  expect second_season_with(leek) == "1:x60"
+}
+
+test "a biennial that had no plot to be sown on doesn't stop moves in the next season" {
+  expect second_season_with(Crop { ..leek, area: 90 }) == "1:x120 3:x0"
+}
+
 // The model below works in whole meters, on small fields where samples often compete.
 type Few = Int where 0 <= it <= 3
 
@@ -52,6 +118,7 @@ fn Drawn.request(self) -> Request {
     isolation: field.Meters.units(@isolation * 1500),
     flowering: Flowering { first: 1 + @first_day, last: 1 + @first_day + @more_days },
     area: field.SquareMeters.units((1 + @size) * 100_000),
+    life_cycle: :annual,
   }
 
   Request { crop, sowable_seasons: @sowable_seasons }
@@ -167,6 +234,93 @@ test "by a plain model, a planting that's added or moved gets the smallest cage 
       others = after.filter(other => other.rank != placed.rank)
       choices = model_choices(ground, others, placed.rank, placed.crop)
       expect choices.min_by(model_preference) == placed
+    }
+
+    before = after
+  }
+}
+
+// The rest of the model adds biennials. A Sown is a planting as it flowers, with its two seasons.
+data Sown { first: Int, last: Int, planting: Planting }
+
+fn model_sown(season: Int, planting: Planting) -> Sown {
+  last = if planting.crop.life_cycle is :biennial { season + 1 } else { season }
+  Sown { first: season, last, planting }
+}
+
+fn model_options(ground: Field, others: [Sown], season: Int, rank: Size, crop: Crop) -> List<Sown> {
+  model_choices(ground, [], rank, crop).map(choice => model_sown(season, choice)).filter(mine => {
+    others.all(other => {
+      are_in_the_ground = other.first <= mine.last and mine.first <= other.last
+      not (are_in_the_ground and other.planting.spot.plot == mine.planting.spot.plot)
+        and not (other.last == mine.last and model_conflict(other.planting, mine.planting))
+    })
+  })
+}
+
+fn mixed_requests(drawn: [(Drawn, LifeCycle)]) -> List<Request> {
+  drawn.map(((each, life_cycle)) => {
+    Request { ..each.request(), crop: Crop { ..each.request().crop, life_cycle } }
+  })
+}
+
+// Plans three seasons, and returns what's sown, most urgent first.
+fn all_sown(ground: Field, requests: [Request]) -> List<Sown> {
+  var sown = List<Sown>()
+  for last, layout in schedule(ground, requests, 3) {
+    for planting in layout.plantings.filter(each => each.is_flowering) {
+      first = if planting.crop.life_cycle is :biennial { last - 1 } else { last }
+      sown.push(Sown { first, last, planting })
+    }
+  }
+
+  sown.sorted_by(each => each.planting.rank)
+}
+
+test "by a plain model, annuals and biennials are safe, and each gets its first free season" (
+  plot_sizes: List<Few>,
+  cage_sizes: List<Few>,
+  drawn: List<(Drawn, LifeCycle)>,
+) {
+  ground = field_of(plot_sizes, cage_sizes)
+  requests = mixed_requests(drawn)
+  sown = all_sown(ground, requests)
+  for rank, asked in requests {
+    more_urgent = sown.filter(each => each.planting.rank < rank)
+    own = sown.filter(each => each.planting.rank == rank)
+    expect own.size <= 1
+
+    for season in 0..(own.first()?.first else asked.sowable_seasons) {
+      expect model_options(ground, more_urgent, season, rank, asked.crop).is_empty()
+    }
+
+    for each in own {
+      expect 0 <= each.first < asked.sowable_seasons
+      expect model_options(ground, more_urgent, each.first, rank, asked.crop).has(each)
+    }
+  }
+}
+
+test "by a plain model, a biennial gets the smallest cage and plot, and only annuals make room" (
+  plot_sizes: List<Few>,
+  cage_sizes: List<Few>,
+  drawn: List<(Drawn, LifeCycle)>,
+) {
+  ground = field_of(plot_sizes, cage_sizes)
+  requests = mixed_requests(drawn)
+
+  var before = List<Sown>()
+  for count in 1..=requests.size {
+    after = all_sown(ground, requests[..count])
+    changed = after.filter(each => not before.has(each))
+    expect changed.size <= 1
+      or (changed.size == 2 and changed.all(each => each.planting.crop.life_cycle is :annual))
+
+    for placed in changed {
+      others = after.filter(other => other != placed)
+      options =
+        model_options(ground, others, placed.first, placed.planting.rank, placed.planting.crop)
+      expect options.min_by(each => model_preference(each.planting)) == placed
     }
 
     before = after

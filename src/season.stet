@@ -1,16 +1,24 @@
 // Fits one more sample into a season, after all the more urgent ones.
 import ./field { Cage, Field, Plot }
-import ./layout { Layout, is_sound, is_usable }
+import ./layout { Layout, can_join, is_sound, uses_plot }
 import ./planting { Crop, Planting, Spot, can_grow_together, is_in_the_way, is_large_enough }
 
 // A sample that's waiting to be sown.
 pub data Candidate { rank: Size, crop: Crop }
 
 // Says whether a sample would have nowhere to grow, even if all the less urgent ones were dug up.
-pub spec fn is_crowded_out(field: Field, plantings: [Planting], rank: Int, crop: Crop) -> Bool {
+// The lists are for the seasons in which it would be sown and would flower, the same for an annual.
+pub spec fn is_crowded_out(
+  field: Field,
+  when_sown: [Planting],
+  in_flower: [Planting],
+  rank: Int,
+  crop: Crop,
+) -> Bool {
   every plot in field.plots {
-    is_ruled_out(plantings, rank, crop, plot, none)
-      and every cage in field.cages { is_ruled_out(plantings, rank, crop, plot, cage) }
+    (any other in when_sown { other.rank < rank and other.spot.plot.name == plot.name })
+      or (is_ruled_out(in_flower, rank, crop, plot, none)
+        and every cage in field.cages { is_ruled_out(in_flower, rank, crop, plot, cage) })
   }
 }
 
@@ -25,11 +33,11 @@ pub spec fn is_ruled_out(
     or any other in plantings { other.rank < rank and is_in_the_way(other, crop, plot, cage) }
 }
 
-fn Candidate.planted_at(self, spot: Spot) -> Planting {
+pub fn Candidate.planted_at(self, spot: Spot) -> Planting {
   Planting { rank: @rank, crop: @crop, spot }
 }
 
-// Fits a candidate in, if need be by giving one planting another plot or cage in the same season.
+// Fits an annual in, if need be by giving one other annual another plot or cage in the same season.
 pub fn with_added(layout: Layout, settled_before: Int, candidate: Candidate) -> List<Planting>? {
   proved require every each in layout.plantings { each.rank < candidate.rank }
   claim match result {
@@ -37,20 +45,24 @@ pub fn with_added(layout: Layout, settled_before: Int, candidate: Candidate) -> 
       and plantings.size == layout.plantings.size + 1
       and plantings[layout.plantings.size].rank == candidate.rank
       and plantings[layout.plantings.size].crop == candidate.crop
+      and plantings[layout.plantings.size].is_flowering
       and every i, each in layout.plantings {
         plantings[i].rank == each.rank
           and plantings[i].crop == each.crop
-          and (each.rank >= settled_before or plantings[i] == each)
+          and (can_move(each, settled_before) or plantings[i] == each)
       }
-    none => is_crowded_out(layout.field, layout.plantings, candidate.rank, candidate.crop)
+    none => is_crowded_out(
+      layout.field, layout.plantings, layout.plantings, candidate.rank, candidate.crop,
+    )
   }
 
-  if best_spot(layout, candidate) is some(spot) {
+  if best_spot(layout, layout, candidate) is some(spot) {
     return layout.plantings + [candidate.planted_at(spot)]
   }
 
   for at, mover in reverse layout.plantings {
     if mover.rank < settled_before { break }
+    if mover.crop.life_cycle is :biennial { continue }
 
     (moved, added) = find_pair(layout, at, candidate) else continue
     var rearranged = copy layout.plantings
@@ -62,30 +74,41 @@ pub fn with_added(layout: Layout, settled_before: Int, candidate: Candidate) -> 
   none
 }
 
-fn best_spot(layout: Layout, candidate: Candidate) -> Spot? {
-  proved require every each in layout.plantings { each.rank < candidate.rank }
+pub spec fn can_move(planting: Planting, settled_before: Int) -> Bool {
+  planting.crop.life_cycle is :annual and planting.rank >= settled_before
+}
+
+// Returns the best spot for the candidate to flower in, of those whose plot is free when it's sown.
+pub fn best_spot(when_sown: Layout, in_flower: Layout, candidate: Candidate) -> Spot? {
+  proved require when_sown.field == in_flower.field
+  proved require every each in when_sown.plantings { each.rank < candidate.rank }
+  proved require every each in in_flower.plantings { each.rank < candidate.rank }
   claim match result {
-    some(spot) => can_join(layout, none, candidate.planted_at(spot))
-    none => is_crowded_out(layout.field, layout.plantings, candidate.rank, candidate.crop)
+    some(spot) => can_join(in_flower, none, candidate.planted_at(spot))
+      and not uses_plot(when_sown.plantings, spot.plot)
+    none => is_crowded_out(
+      in_flower.field, when_sown.plantings, in_flower.plantings, candidate.rank, candidate.crop,
+    )
   }
 
   crop = candidate.crop
-  if layout.plots_for(crop, none, without: none, limit: 1, _ => true).first() is some(plot) {
-    return Spot { plot, cage: none }
+  for cage in in_flower.cages_for(crop, without: none).first_items(2) {
+    plots = in_flower.plots_for(crop, cage, without: none, limit: 1, (i, _) => when_sown.is_free(i))
+    if plots.first() is some(plot) { return Spot { plot, cage } }
   }
 
-  cage = try layout.cages_for(crop, without: none).get(1)
-  Spot { plot: try layout.plots_for(crop, cage, without: none, limit: 1, _ => true).first(), cage }
+  none
 }
 
 // Finds spots for both the planting at this position and the candidate, among the other plantings.
 fn find_pair(layout: Layout, at: Size, candidate: Candidate) -> (Planting, Planting)? {
-  proved require at < layout.plantings.size
+  proved require at < layout.plantings.size and layout.plantings[at].is_flowering
   claim if result is some((moved, added)) {
     moved.rank == layout.plantings[at].rank
       and moved.crop == layout.plantings[at].crop
       and added.rank == candidate.rank
       and added.crop == candidate.crop
+      and added.is_flowering
       and can_join(layout, at, moved)
       and can_join(layout, at, added)
       and can_grow_together(added, moved)
@@ -100,7 +123,7 @@ fn find_pair(layout: Layout, at: Size, candidate: Candidate) -> (Planting, Plant
       cage,
       without: at,
       limit: none,
-      plot => is_in_the_way(mover, candidate.crop, plot, cage),
+      (_, plot) => is_in_the_way(mover, candidate.crop, plot, cage),
     )
     if plots.is_empty() { continue }
 
@@ -121,7 +144,7 @@ fn find_pair(layout: Layout, at: Size, candidate: Candidate) -> (Planting, Plant
 
 // Returns the spots where the planting at this position could grow without a cage that's taken.
 fn spots_to_move_to(layout: Layout, at: Size, taken: Cage?) -> List<Spot> {
-  proved require at < layout.plantings.size
+  proved require at < layout.plantings.size and layout.plantings[at].is_flowering
   claim every spot in result {
     can_join(layout, at, Planting { ..layout.plantings[at], spot })
   }
@@ -130,16 +153,10 @@ fn spots_to_move_to(layout: Layout, at: Size, taken: Cage?) -> List<Spot> {
   cages = layout.cages_for(crop, without: at).filter(cage => cage is none or cage != taken)
   var spots = List<Spot>()
   for cage in cages.first_items(2) {
-    for plot in layout.plots_for(crop, cage, without: at, limit: none, _ => true) {
+    for plot in layout.plots_for(crop, cage, without: at, limit: none, (_, _) => true) {
       spots.push(Spot { plot, cage })
     }
   }
 
   spots
-}
-
-spec fn can_join(layout: Layout, without: Size?, added: Planting) -> Bool {
-  is_usable(layout.field, added.spot, added.crop) and every at, other in layout.plantings {
-    at == without or (can_grow_together(other, added) and can_grow_together(added, other))
-  }
 }
