@@ -4,7 +4,7 @@ import ./planting { Crop }
 import ./sowing { Percent, Stand, Stock }
 import ./viability { GerminationTest, Sigma }
 
-pub data Bank { samples: List<Sample>, field: Field }
+pub data Bank { samples: List<Sample>, field: Field, has_biennial_species: Bool = false }
 
 // One lot of seed, with its species' values filled in.
 pub data Sample {

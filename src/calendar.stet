@@ -69,9 +69,10 @@ pub fn Calendar.date_in(self, season: Size, day: Day) -> Date {
   @starts[season].plus_days(day - 1) else panic("the next season's start is a date")
 }
 
-// Isolation is only checked within a season, so it matters that no two seasons share a date.
+// Isolation is only checked within a season, so it matters that no two seasons share a date. That
+// includes the one after the plan.
 pub proof fn seasons_never_overlap(calendar: Calendar, earlier: Size, later: Size, a: Day, b: Day) {
-  require earlier < later < calendar.season_count()
+  require earlier < later <= calendar.season_count()
   claim epoch_day(calendar.date_in(earlier, a)) < epoch_day(calendar.date_in(later, b))
 }
 

@@ -3,7 +3,7 @@ import csv { Csv }
 import time { Date }
 import ./bank { Bank, Sample }
 import ./field { Area, Cage, Coordinate, Distance, Field, Plot, Side, no_cage }
-import ./planting { Crop, Day, Flowering, Pollinator }
+import ./planting { Crop, Day, Flowering, LifeCycle, Pollinator }
 import ./sowing { Percent, PlantCount, SeedCount, Stand, Stock }
 import ./tables { Names, Place, Table, name_key }
 import ./viability { GerminationTest, Sigma }
@@ -22,6 +22,7 @@ data SpeciesRow is Csv {
   plants: PlantCount,
   survival: Percent,
   area_m2: Area,
+  life_cycle: LifeCycle?,
 }
 
 // A blank in one of the optional columns takes the species' value.
@@ -61,15 +62,20 @@ pub fn load(tables: Tables, start: Date) -> Bank {
     samples[sample_names.number_of(row.sample, place)].tests.push(row.to_test(start, place))
   })
 
-  Bank { samples, field: Field(load_plots(tables.plots), load_cages(tables.cages)) }
+  Bank {
+    samples,
+    field: Field(load_plots(tables.plots), load_cages(tables.cages)),
+    has_biennial_species: species.any(each => each.crop.life_cycle is :biennial),
+  }
 }
 
 // A row may cross with a later one, so all the names are read first.
 fn load_species(source: Table, edit names: Names) -> List<Species> {
+  may_lack = ["life_cycle"]
   source.each_row_with_cells<SpeciesRow>((row, cells, place) => {
     check_isolation(cells.get("isolation_m") else panic("every column is there"), place)
     names.add(row.species, place)
-  })
+  }, may_lack)
 
   var species = List<Species>()
   source.each_row<SpeciesRow>((row, place) => {
@@ -81,11 +87,11 @@ fn load_species(source: Table, edit names: Names) -> List<Species> {
       isolation: row.isolation_m,
       flowering: flowering(row.flowers_from, row.flowers_to, place),
       area: row.area_m2,
-      life_cycle: :annual,
+      life_cycle: row.life_cycle else :annual,
     }
 
     species.push(Species { row, crop })
-  })
+  }, may_lack)
 
   species
 }

@@ -265,3 +265,27 @@ test "other columns may have any number of zeros after their point" {
   expect mistake_after(:plots, "south,50.000,50.000,1.500,1.500") == "no mistake"
   expect mistake_after(:cages, "C2,1.50000") == "no mistake"
 }
+
+// Gives the onion this cell, under this heading, in a last column.
+fn with_life_cycle(heading: Str, cell: Str) -> Text {
+  [header, onion, shallot] = File.species.text.lines() else panic("there are two species")
+  "{header},{heading}\n{onion},{cell}\n{shallot},{",".repeat(heading.count(","))}\n"
+}
+
+test "a species is annual unless its life cycle says biennial" {
+  heading = each("life_cycle", " Life_Cycle")
+  bank = load_with(:species, with_life_cycle(heading, each("biennial", " biennial ")))
+  expect bank.has_biennial_species and bank.samples.all(each => each.crop.life_cycle is :biennial)
+
+  expect load_with(:species, with_life_cycle(heading, each("annual", "", " ")))
+    == load_with(:species, File.species.text)
+}
+
+test "any other life cycle is a mistake, and so is a second column for it" {
+  expect mistake_in(
+    :species,
+    with_life_cycle("life_cycle", each("perennial", "Biennial", "-", "1")),
+  ) == "species, line 2: life_cycle: must be one of the allowed values (annual, biennial)"
+  expect mistake_in(:species, with_life_cycle("life_cycle,life_cycle", "annual,biennial"))
+    == "species, line 1: two columns have the same name"
+}

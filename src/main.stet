@@ -36,16 +36,24 @@ fn read_table(folder: Path, file: Str) -> Table {
   Table { file, text: io.read_text("{folder}/{file}") }
 }
 
+fn report_too_many_seasons() -> u8 {
+  cli.report(cli.invalid("regrow", "the seasons run past the year 9999"))
+}
+
 fn main() -> u8 {
   options = cli.read<Options>("regrow") catch e { return cli.report(e) }
-  calendar = Calendar.of(options.start, options.seasons)
-    else return cli.report(cli.invalid("regrow", "the seasons run past the year 9999"))
+  calendar = Calendar.of(options.start, options.seasons) else return report_too_many_seasons()
 
   bank = load.load(read_tables(options.folder.path()), options.start) catch e {
     return match e {
       BadInput(bad) => io.report(1, "regrow: {system.unquoted_line(bad.describe())}")
       io.Error(reason) => io.report(2, "regrow: {reason}")
     }
+  }
+
+  // A biennial that's sown in the last season flowers in the one after.
+  if bank.has_biennial_species and Calendar.of(options.start, options.seasons + 1) is none {
+    return report_too_many_seasons()
   }
 
   output = report.as_text(plan.make_plan(bank, calendar))

@@ -1,9 +1,11 @@
 // Writes a plan for the curator to read.
 import unicode { Align }
+import ./bank { Sample }
 import ./calendar { Calendar }
 import ./field { no_cage }
 import ./outlook { Cause, Outlook }
 import ./plan { Booking, Entry, Obstacle, Plan }
+import ./planting { Planting }
 import ./sowing { Germination }
 
 table describe_cause(cause: Cause) -> Str {
@@ -20,7 +22,11 @@ table describe_obstacle(obstacle: Obstacle) -> Str {
 
 pub fn as_text(plan: Plan) -> Text {
   var sections: List<Text> = [summary(plan)]
-  for season in 0..plan.calendar.season_count() { sections.push(season_section(plan, season)) }
+  for season, rows in second_year_rows(plan) {
+    if season < plan.calendar.season_count() { sections.push(season_section(plan, season)) }
+    if not rows.is_empty() { sections.push(second_year_section(season, rows)) }
+  }
+
   sections.push(late_section(plan))
   if plan.entries.any(entry => entry.fate is :not_due) { sections.push(not_due_section(plan)) }
   if not plan.untested.is_empty() { sections.push(untested_section(plan)) }
@@ -57,9 +63,8 @@ fn booking_row(entry: Entry, booking: Booking, calendar: Calendar) -> List<Text>
   var notes = List<Text>()
   if entry.is_late(calendar) { notes.push("late") }
   if booking.sowing.is_short { notes.push("short of {sample.stand.plants} plants") }
+  if sample.crop.life_cycle is :biennial { notes.push("biennial") }
 
-  first_flower = calendar.date_in(booking.season, sample.crop.flowering.first)
-  last_flower = calendar.date_in(booking.season, sample.crop.flowering.last)
   [
     sample.name,
     sample.species,
@@ -68,10 +73,53 @@ fn booking_row(entry: Entry, booking: Booking, calendar: Calendar) -> List<Text>
     percent(booking.sowing.germination),
     "{booking.sowing.seeds}",
     "{booking.sowing.expected_plants}",
-    "{first_flower} to {last_flower}",
+    flowering_dates(booking.planting, calendar, booking.flowering_season()),
     due(entry.outlook, calendar),
     notes.join(", "),
   ]
+}
+
+fn flowering_dates(planting: Planting, calendar: Calendar, season: Size) -> Text {
+  days = planting.crop.flowering
+  "{calendar.date_in(season, days.first)} to {calendar.date_in(season, days.last)}"
+}
+
+// Returns the rows of the biennials that flower in each season, and in the one after the plan.
+fn second_year_rows(plan: Plan) -> List<List<List<Text>>> {
+  var seasons = List.filled(plan.calendar.season_count() + 1, List<List<Text>>())
+  for entry in plan.entries {
+    if entry.fate is :sown(booking) and booking.planting.crop.life_cycle is :biennial {
+      season = booking.flowering_season()
+      row = second_year_row(entry.outlook.sample, booking.planting, plan.calendar, season)
+      seasons[season].push(row)
+    }
+  }
+
+  seasons
+}
+
+fn second_year_row(
+  sample: Sample,
+  planting: Planting,
+  calendar: Calendar,
+  season: Size,
+) -> List<Text> {
+  [
+    sample.name,
+    sample.species,
+    planting.spot.plot.name,
+    planting.spot.cage?.name else no_cage,
+    flowering_dates(planting, calendar, season),
+  ]
+}
+
+fn second_year_section(season: Size, rows: [List<Text>]) -> Text {
+  section(
+    "Second-year plants in season {season + 1}",
+    ["Sample", "Species", "Plot", "Cage", "Flowers"],
+    [],
+    rows.sorted_by(row => row[0][..]),
+  )
 }
 
 fn late_section(plan: Plan) -> Text {

@@ -12,15 +12,20 @@ pub fn Place.mistake(self, message: Str) -> BadInput { BadInput { place: self, m
 
 pub fn BadInput.describe(self) -> Text { "{@place.file}, line {@place.line}: {@message}" }
 
-pub fn Table.each_row<T: csv.Csv + Owned>(self, handle: fn(T, Place) fails BadInput) {
-  @each_row_with_cells<T>((row, _, place) => handle(row, place))
+pub fn Table.each_row<T: csv.Csv + Owned>(
+  self,
+  handle: fn(T, Place) fails BadInput,
+  may_lack: [Str] = [],
+) {
+  @each_row_with_cells<T>((row, _, place) => handle(row, place), may_lack)
 }
 
 // Also passes the reader, which has the row's cells as they were written. Every one of T's columns
-// has to be there, so that a misspelled one can't pass for blanks.
+// but those in `may_lack` has to be there, so that a misspelled one can't pass for blanks.
 pub fn Table.each_row_with_cells<T: csv.Csv + Owned>(
   self,
   handle: fn(T, csv.Reader, Place) fails BadInput,
+  may_lack: [Str] = [],
 ) {
   {
     columns = csv.column_names<T>()
@@ -28,12 +33,15 @@ pub fn Table.each_row_with_cells<T: csv.Csv + Owned>(
     var reader = csv.named_reader(text, ',')
     reader.rename_columns(heading => column_of(heading))
     for column in columns {
-      if not reader.names.has(column) { fail @place(1).mistake("the column {column} is missing") }
+      if not reader.names.has(column) and not may_lack.has(column) {
+        fail @place(1).mistake("the column {column} is missing")
+      }
     }
 
+    options = csv.RecordOptions { allow_missing: may_lack, trim_cells: true }
     while reader.next() {
       if reader.row.all(cell => cell.is_blank()) { continue }
-      handle(reader.decode<T>(csv.RecordOptions { trim_cells: true }), reader, @place(reader.line))
+      handle(reader.decode<T>(options), reader, @place(reader.line))
     }
   } catch e {
     fail match e {
