@@ -1,5 +1,5 @@
 // Puts a bank's samples in order of urgency, schedules them, and says what becomes of each.
-import ./bank { Bank, Sample }
+import ./bank { Bank, Growing, Sample, can_all_flower }
 import ./calendar { Calendar }
 import ./field { Field }
 import ./layout { Layout, is_usable }
@@ -13,7 +13,12 @@ import ./season { is_crowded_out }
 import ./sowing { Sowing }
 
 // `entries` are most urgent first, so a planting's rank is its sample's place among them.
-pub data Plan { calendar: Calendar, entries: List<Entry>, untested: List<Sample> }
+pub data Plan {
+  calendar: Calendar,
+  entries: List<Entry>,
+  untested: List<Sample>,
+  growing: List<Growing>,
+}
 
 pub data Entry { outlook: Outlook, fate: Fate }
 
@@ -79,24 +84,33 @@ spec fn are_apart(a: Entry, b: Entry) -> Bool {
       or can_grow_together(first.planting, second.planting))
 }
 
+// What's already growing has its plot to itself in the first season, and shares no cage or pollen.
+spec fn leaves_alone(entry: Entry, growing: Growing) -> Bool {
+  :sown(booking) = entry.fate else return true
+  (booking.season != 0 or booking.planting.spot.plot.name != growing.spot.plot.name)
+    and (booking.flowering_season() != 0 or can_grow_together(growing.planting(), booking.planting))
+}
+
 // A sample that could be sown in this season, and hasn't been by its end, has no spot in it.
 spec fn waits_fairly(
   field: Field,
   calendar: Calendar,
+  growing: [Growing],
   entries: [Entry],
   rank: Int,
   at: Int,
 ) -> Bool {
   entry = entries.get(rank) else return false
   crop = entry.outlook.sample.crop
-  in_flower = plantings_in(entries, at + crop.life_cycle.seasons_to_flower)
+  in_flower = plantings_in(growing, entries, at + crop.life_cycle.seasons_to_flower)
   not wants_a_spot(entry.outlook, calendar, at)
     or (entry.fate is :sown(booking) and booking.season <= at)
-    or is_crowded_out(field, plantings_in(entries, at), in_flower, rank, crop)
+    or is_crowded_out(field, plantings_in(growing, entries, at), in_flower, rank, crop)
 }
 
-spec fn plantings_in(entries: [Entry], at: Int) -> [Planting] {
-  entries.filter_map(entry => planting_in(entry, at))
+spec fn plantings_in(growing: [Growing], entries: [Entry], at: Int) -> [Planting] {
+  sown = entries.filter_map(entry => planting_in(entry, at))
+  if at == 0 { growing.map(each => each.planting()) + sown } else { sown }
 }
 
 spec fn planting_in(entry: Entry, at: Int) -> Planting? {
@@ -105,7 +119,12 @@ spec fn planting_in(entry: Entry, at: Int) -> Planting? {
   if booking.season == at { booking.planting.first_year() } else { none }
 }
 
-spec fn keeps_the_rules(field: Field, calendar: Calendar, entries: [Entry]) -> Bool {
+spec fn keeps_the_rules(
+  field: Field,
+  calendar: Calendar,
+  growing: [Growing],
+  entries: [Entry],
+) -> Bool {
   (every entry in entries { is_well_booked(field, calendar, entry) })
     and (every entry in entries { is_true_fate(entry.fate, entry.outlook, field, calendar) })
     and (every rank, entry in entries {
@@ -114,8 +133,11 @@ spec fn keeps_the_rules(field: Field, calendar: Calendar, entries: [Entry]) -> B
     and (every i, a in entries {
       every j, b in entries { i == j or are_apart(a, b) }
     })
+    and (every entry in entries {
+      every each in growing { leaves_alone(entry, each) }
+    })
     and every at in 0..calendar.season_count() {
-      every rank in 0..entries.size { waits_fairly(field, calendar, entries, rank, at) }
+      every rank in 0..entries.size { waits_fairly(field, calendar, growing, entries, rank, at) }
     }
 }
 
@@ -128,8 +150,9 @@ spec fn is_as_urgent(first: Outlook, second: Outlook) -> Bool {
 }
 
 pub fn make_plan(bank: Bank, calendar: Calendar) -> Plan {
-  claim keeps_the_rules(bank.field, calendar, result.entries)
-  claim result.calendar == calendar
+  proved require can_all_flower(bank.field, bank.growing)
+  claim keeps_the_rules(bank.field, calendar, bank.growing, result.entries)
+  claim result.calendar == calendar and identical(result.growing, bank.growing)
   claim every entry in result.entries { has_right_due_date(entry.outlook, calendar) }
   claim every entry in result.entries {
     entry.is_late(calendar) == misses_its_due_date(entry, calendar)
@@ -162,21 +185,24 @@ pub fn make_plan(bank: Bank, calendar: Calendar) -> Plan {
   }
 
   outlooks.sort_by(each => each.urgency())
-  Plan { calendar, entries: book(bank.field, outlooks, calendar), untested }
+  entries = book(bank.field, bank.growing, outlooks, calendar)
+  Plan { calendar, entries, untested, growing: bank.growing }
 }
 
-fn book(field: Field, outlooks: [Outlook], calendar: Calendar) -> List<Entry> {
+fn book(field: Field, growing: [Growing], outlooks: [Outlook], calendar: Calendar) -> List<Entry> {
+  proved require can_all_flower(field, growing)
   proved require every each in outlooks {
     has_right_due_date(each, calendar) and has_right_sowings(each, calendar)
   }
 
   claim result.size == outlooks.size
   claim every rank, entry in result { identical(entry.outlook, outlooks[rank]) }
-  claim keeps_the_rules(field, calendar, result)
+  claim keeps_the_rules(field, calendar, growing, result)
 
   requests =
     outlooks.map(each => Request { crop: each.sample.crop, sowable_seasons: each.sowings.size })
-  seasons = schedule.schedule(field, requests, calendar.season_count())
+  in_the_ground = growing.map(each => each.planting())
+  seasons = schedule.schedule(field, in_the_ground, requests, calendar.season_count())
   entries = List.filled_by(outlooks.size, rank => {
     Entry {
       outlook: outlooks[rank],
@@ -184,12 +210,6 @@ fn book(field: Field, outlooks: [Outlook], calendar: Calendar) -> List<Entry> {
         else unbooked_fate(outlooks[rank], field, calendar),
     }
   })
-
-  prove every at, layout in seasons {
-    every each in layout.plantings {
-      each.rank < entries.size and planting_in(entries[each.rank], at) == each
-    }
-  }
 
   entries
 }
@@ -241,6 +261,7 @@ pub fn Entry.is_late(self, calendar: Calendar) -> Bool {
 // The harm that calling a sample late has to warn of. One that isn't called late is still at its
 // threshold, with seed for a full stand, when it's sown or else when the next plan starts.
 pub proof fn no_loss_goes_unreported(bank: Bank, calendar: Calendar, entry: Entry) {
+  require can_all_flower(bank.field, bank.growing)
   require make_plan(bank, calendar).entries.any(each => identical(each, entry))
   require never_rises(entry.outlook.sample, calendar)
   claim if entry.fate is :sown(booking) {

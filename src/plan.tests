@@ -1,4 +1,6 @@
-import ./fixtures { onion, plot_at, sample_of, three_seasons }
+import ./fixtures { leek, onion, plot_at, sample_of, three_seasons }
+import ./planting { Spot }
+import ./report
 
 // Plans three seasons on one plot, and gives a line for each sample.
 fn fates(samples: List<Sample>) -> List<Text> {
@@ -61,4 +63,18 @@ test "a sample that has to wait is given more seed" {
   seeds =
     plan.entries.map(entry => if entry.fate is :sown(booking) { booking.sowing.seeds } else { 0 })
   expect seeds == [139, 142, 146]
+}
+
+test "a sample that's already growing goes before the most urgent of the others" {
+  growing = Growing {
+    sample: Sample { ..sample_of("sound", 99), crop: leek },
+    spot: Spot { plot: plot_at(0), cage: none },
+  }
+
+  field = Field([plot_at(0), plot_at(20)], [])
+  bank = Bank { samples: [sample_of("weak", 40)], growing: [growing], field }
+  plan = make_plan(bank, three_seasons())
+  expect plan.entries.map(describe) == ["weak season 1, late"]
+  expect report.as_text(plan)
+    .starts_with("2 samples: 0 sown in time, 1 too late, 0 not due, 0 untested, 1 growing\n")
 }

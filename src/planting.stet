@@ -29,9 +29,12 @@ pub data Crop {
 pub data Spot { plot: Plot, cage: Cage? }
 
 // A sample as it stands in one season. `rank` is its place in the order of urgency, where 0 is the
-// most urgent.
-pub data Planting { rank: Size, crop: Crop, spot: Spot, is_flowering: Bool = true }
+// most urgent of those that are yet to be sown.
+pub data Planting { rank: Int, crop: Crop, spot: Spot, is_flowering: Bool = true }
   where is_flowering or (crop.life_cycle is :biennial and spot.cage is none)
+
+// The rank of every biennial that was sown before the plan, which comes before all the others.
+pub const already_growing = -1
 
 // Returns a biennial as it stands in the season that sows it, when it only needs its plot.
 pub fn Planting.first_year(self) -> Planting {

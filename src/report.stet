@@ -34,12 +34,13 @@ pub fn as_text(plan: Plan) -> Text {
 }
 
 fn summary(plan: Plan) -> Text {
-  total = plan.entries.size + plan.untested.size
+  total = plan.entries.size + plan.untested.size + plan.growing.size
   late = plan.entries.count(entry => entry.is_late(plan.calendar))
   not_due = plan.entries.count(entry => entry.fate is :not_due)
   in_time = plan.entries.size - late - not_due
+  growing = if plan.growing.is_empty() { "" } else { ", {plan.growing.size.with_commas()} growing" }
   "{total.with_noun("sample", "samples")}: {in_time.with_commas()} sown in time, {late.with_commas()} too late, "
-    + "{not_due.with_commas()} not due, {plan.untested.size.with_commas()} untested\n"
+    + "{not_due.with_commas()} not due, {plan.untested.size.with_commas()} untested{growing}\n"
 }
 
 fn season_section(plan: Plan, season: Size) -> Text {
@@ -87,6 +88,10 @@ fn flowering_dates(planting: Planting, calendar: Calendar, season: Size) -> Text
 // Returns the rows of the biennials that flower in each season, and in the one after the plan.
 fn second_year_rows(plan: Plan) -> List<List<List<Text>>> {
   var seasons = List.filled(plan.calendar.season_count() + 1, List<List<Text>>())
+  for each in plan.growing {
+    seasons[0].push(second_year_row(each.sample, each.planting(), plan.calendar, 0))
+  }
+
   for entry in plan.entries {
     if entry.fate is :sown(booking) and booking.planting.crop.life_cycle is :biennial {
       season = booking.flowering_season()

@@ -1,7 +1,7 @@
 // Spreads samples over the coming seasons, each as early as the more urgent ones allow.
 import ./field { Field }
-import ./layout { Layout }
-import ./planting { Crop, Planting }
+import ./layout { Layout, is_sound }
+import ./planting { Crop, Planting, already_growing }
 import ./season { Candidate, is_crowded_out }
 
 // A sample that can be sown in any of the first `sowable_seasons`. Its rank is its place in a list.
@@ -20,21 +20,31 @@ pub spec fn season_sown(planting: Planting, at: Int) -> Int {
   if planting.is_flowering { at - planting.crop.life_cycle.seasons_to_flower } else { at }
 }
 
-// A season holds only samples that were sown while they could be, and hadn't been sown before.
-// Every Layout is sound.
-pub spec fn is_allowed(field: Field, requests: [Request], seasons: [Layout], at: Int) -> Bool {
+// A season holds only what was already growing, and samples that were sown while they could be and
+// hadn't been sown before. Every Layout is sound.
+pub spec fn is_allowed(
+  field: Field,
+  growing: [Planting],
+  requests: [Request],
+  seasons: [Layout],
+  at: Int,
+) -> Bool {
   0 <= at < seasons.size
     and seasons[at].field == field
-    and (every i in 0..seasons[at].plantings.size {
-      every j in 0..i {
-        seasons[at].plantings[j].rank < seasons[at].plantings[i].rank
-      }
+    and (every i, later in seasons[at].plantings {
+      every j in 0..i { later.rank < 0 or seasons[at].plantings[j].rank < later.rank }
     })
     and every each in seasons[at].plantings {
-      each.rank < requests.size
-        and each.crop == requests[each.rank].crop
-        and 0 <= season_sown(each, at) < min(requests[each.rank].sowable_seasons, seasons.size - 1)
-        and not is_planted_before(seasons, season_sown(each, at), each.rank)
+      if each.rank < 0 {
+        at == 0 and growing.has(each)
+      } else {
+        each.rank < requests.size
+          and each.crop == requests[each.rank].crop
+          and 0
+            <= season_sown(each, at)
+            < min(requests[each.rank].sowable_seasons, seasons.size - 1)
+          and not is_planted_before(seasons, season_sown(each, at), each.rank)
+      }
     }
 }
 
@@ -66,10 +76,18 @@ pub spec fn is_fair(field: Field, requests: [Request], seasons: [Layout], at: In
 }
 
 // Takes the requests in order of urgency, and returns what stands in each season, and in the one
-// after them, where the last biennials flower.
-pub fn schedule(field: Field, requests: [Request], season_count: Size) -> List<Layout> {
+// after them, where the last biennials flower. Those in `growing` flower in the first.
+pub fn schedule(
+  field: Field,
+  growing: [Planting],
+  requests: [Request],
+  season_count: Size,
+) -> List<Layout> {
+  proved require is_sound(field, growing)
+  proved require every each in growing { each.rank == already_growing and each.is_flowering }
   claim result.size == season_count + 1
-  claim every at in 0..result.size { is_allowed(field, requests, result, at) }
+  claim every at in 0..result.size { is_allowed(field, growing, requests, result, at) }
+  claim every each in growing { result[0].plantings.has(each) }
   claim every at in 0..season_count {
     are_overwintered(result[at].plantings, result[at + 1].plantings)
   }
@@ -77,6 +95,7 @@ pub fn schedule(field: Field, requests: [Request], season_count: Size) -> List<L
   claim every at in 0..season_count { is_fair(field, requests, result, at) }
 
   var seasons = List.filled_by(season_count + 1, _ => Layout(field, []))
+  seasons[0] = Layout(field, growing)
 
   // Once a season turns a sample away, its more urgent plantings stay where they are. Moving one
   // later could open up the very spot that it lacked, and hand that to a less urgent sample.

@@ -3,7 +3,7 @@ import ./fixtures { cage_of, leek, onion, plot_at }
 import ./planting { Flowering, LifeCycle, Pollinator }
 
 fn planted(ground: Field, requests: [Request], season_count: Size) -> List<List<Planting>> {
-  schedule(ground, requests, season_count)[..season_count].map(layout => copy layout.plantings)
+  schedule(ground, [], requests, season_count)[..season_count].map(layout => copy layout.plantings)
 }
 
 fn ranks_by_season(plots: [Plot], requests: [Request]) -> Text {
@@ -34,7 +34,7 @@ test "a sample that fits no plot doesn't stop others from moving over" {
 fn standing(plots: [Plot], cages: [Cage], crops: [Crop]) -> List<Text> {
   ground = Field(plots, cages)
   requests = crops.map(crop => Request { ..request, crop })
-  schedule(ground, requests, 2).map(layout => layout.plantings.map(describe).join(" "))
+  schedule(ground, [], requests, 2).map(layout => layout.plantings.map(describe).join(" "))
 }
 
 fn describe(each: Planting) -> Text {
@@ -85,7 +85,7 @@ fn second_season_with(biennial: Crop) -> Text {
     Request { crop: biennial, sowable_seasons: 1 },
     request,
   ]
-  schedule(ground, requests, 2)[1].plantings.map(describe).join(" ")
+  schedule(ground, [], requests, 2)[1].plantings.map(describe).join(" ")
 }
 
 test "nothing moves in the season that kept a more urgent biennial from flowering" {
@@ -143,7 +143,7 @@ fn model_conflict(a: Planting, b: Planting) -> Bool {
 }
 
 // Returns every way to plant a crop that conflicts with none of the others.
-fn model_choices(ground: Field, others: [Planting], rank: Size, crop: Crop) -> List<Planting> {
+fn model_choices(ground: Field, others: [Planting], rank: Int, crop: Crop) -> List<Planting> {
   var cages: List<Cage?> = [none], choices = List<Planting>()
   for cage in ground.cages.filter(cage => cage.area >= crop.area) { cages.push(cage) }
   for plot in ground.plots.filter(plot => plot.length.units * 1000 >= crop.area.units) {
@@ -248,7 +248,7 @@ fn model_sown(season: Int, planting: Planting) -> Sown {
   Sown { first: season, last, planting }
 }
 
-fn model_options(ground: Field, others: [Sown], season: Int, rank: Size, crop: Crop) -> List<Sown> {
+fn model_options(ground: Field, others: [Sown], season: Int, rank: Int, crop: Crop) -> List<Sown> {
   model_choices(ground, [], rank, crop).map(choice => model_sown(season, choice)).filter(mine => {
     others.all(other => {
       are_in_the_ground = other.first <= mine.last and mine.first <= other.last
@@ -264,10 +264,22 @@ fn mixed_requests(drawn: [(Drawn, LifeCycle)]) -> List<Request> {
   })
 }
 
+// Puts up to three biennials on any safe spots, which needn't be those that a plan would choose.
+fn growing_in(ground: Field, drawn: [(Drawn, u8)]) -> List<Planting> {
+  var growing = List<Planting>()
+  for (each, pick) in drawn.first_items(3) {
+    crop = Crop { ..each.request().crop, life_cycle: :biennial }
+    choices = model_choices(ground, growing, already_growing, crop)
+    if not choices.is_empty() { growing.push(choices[Int(pick) % choices.size]) }
+  }
+
+  growing
+}
+
 // Plans three seasons, and returns what's sown, most urgent first.
-fn all_sown(ground: Field, requests: [Request]) -> List<Sown> {
+fn all_sown(ground: Field, growing: [Planting], requests: [Request]) -> List<Sown> {
   var sown = List<Sown>()
-  for last, layout in schedule(ground, requests, 3) {
+  for last, layout in schedule(ground, growing, requests, 3) {
     for planting in layout.plantings.filter(each => each.is_flowering) {
       first = if planting.crop.life_cycle is :biennial { last - 1 } else { last }
       sown.push(Sown { first, last, planting })
@@ -280,11 +292,15 @@ fn all_sown(ground: Field, requests: [Request]) -> List<Sown> {
 test "by a plain model, annuals and biennials are safe, and each gets its first free season" (
   plot_sizes: List<Few>,
   cage_sizes: List<Few>,
+  last_year: List<(Drawn, u8)>,
   drawn: List<(Drawn, LifeCycle)>,
 ) {
   ground = field_of(plot_sizes, cage_sizes)
+  growing = growing_in(ground, last_year)
   requests = mixed_requests(drawn)
-  sown = all_sown(ground, requests)
+  sown = all_sown(ground, growing, requests)
+  expect sown.filter(each => each.planting.rank < 0) == growing.map(each => model_sown(-1, each))
+
   for rank, asked in requests {
     more_urgent = sown.filter(each => each.planting.rank < rank)
     own = sown.filter(each => each.planting.rank == rank)
@@ -311,7 +327,7 @@ test "by a plain model, a biennial gets the smallest cage and plot, and only ann
 
   var before = List<Sown>()
   for count in 1..=requests.size {
-    after = all_sown(ground, requests[..count])
+    after = all_sown(ground, [], requests[..count])
     changed = after.filter(each => not before.has(each))
     expect changed.size <= 1
       or (changed.size == 2 and changed.all(each => each.planting.crop.life_cycle is :annual))

@@ -8,7 +8,7 @@ const bean = Crop { ..onion, species: 1, isolation: 0 }
 fn layout(plots: [Plot], cages: [Cage], crops: [Crop]) -> Text {
   ground = Field(plots, cages)
   requests = crops.map(crop => Request { crop, sowable_seasons: 1 })
-  schedule.schedule(ground, requests, 1)[0].plantings.map(describe).join(" ")
+  schedule.schedule(ground, [], requests, 1)[0].plantings.map(describe).join(" ")
 }
 
 fn describe(each: Planting) -> Text {
