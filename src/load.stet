@@ -1,14 +1,21 @@
-// Turns the curator's five tables into a Bank, or fails with the first mistake in them.
+// Turns the curator's tables into a Bank, or fails with the first mistake in them.
 import csv { Csv }
 import time { Date }
-import ./bank { Bank, Sample }
+import ./bank { Bank, Growing, Sample, can_all_flower }
 import ./field { Area, Cage, Coordinate, Distance, Field, Plot, Side, no_cage }
-import ./planting { Crop, Day, Flowering, LifeCycle, Pollinator }
+import ./planting { Crop, Day, Flowering, LifeCycle, Pollinator, Spot, can_grow_together }
 import ./sowing { Percent, PlantCount, SeedCount, Stand, Stock }
 import ./tables { Names, Place, Table, name_key }
 import ./viability { GerminationTest, Sigma }
 
-pub data Tables { species: Table, samples: Table, tests: Table, plots: Table, cages: Table }
+pub data Tables {
+  species: Table,
+  samples: Table,
+  tests: Table,
+  plots: Table,
+  cages: Table,
+  growing: Table? = none,
+}
 
 data SpeciesRow is Csv {
   species: Text,
@@ -42,6 +49,8 @@ data PlotRow is Csv { plot: Text, x_m: Coordinate, y_m: Coordinate, width_m: Sid
 
 data CageRow is Csv { cage: Text, area_m2: Area }
 
+data GrowingRow is Csv { sample: Text, plot: Text, cage: Text? }
+
 data Species { row: SpeciesRow, crop: Crop }
 
 const digits = ascii_set("0123456789")
@@ -49,6 +58,7 @@ const digits = ascii_set("0123456789")
 pub fn load(tables: Tables, start: Date) -> Bank {
   // Otherwise the same ground could be booked twice, under two names.
   claim if succeeds { are_separate(result.field.plots) }
+  claim if succeeds { can_all_flower(result.field, result.growing) }
 
   var species_names = Names("species"), sample_names = Names("sample"), samples = List<Sample>()
   species = load_species(tables.species, edit species_names)
@@ -62,9 +72,20 @@ pub fn load(tables: Tables, start: Date) -> Bank {
     samples[sample_names.number_of(row.sample, place)].tests.push(row.to_test(start, place))
   })
 
+  var plot_names = Names("plot"), cage_names = Names("cage"), growing = List<Growing>()
+  plots = load_plots(tables.plots, edit plot_names)
+  cages = load_cages(tables.cages, edit cage_names)
+
+  if tables.growing is some(source) {
+    growing = load_growing(source, samples, sample_names, plots, plot_names, cages, cage_names)
+    names = Set.of(growing.map(each => each.sample.name[..]))
+    samples.retain(sample => not names.has(sample.name))
+  }
+
   Bank {
     samples,
-    field: Field(load_plots(tables.plots), load_cages(tables.cages)),
+    growing,
+    field: Field(plots, cages),
     has_biennial_species: species.any(each => each.crop.life_cycle is :biennial),
   }
 }
@@ -144,10 +165,10 @@ spec fn are_separate(plots: [Plot]) -> Bool {
   }
 }
 
-fn load_plots(source: Table) -> List<Plot> {
+fn load_plots(source: Table, edit names: Names) -> List<Plot> {
   claim if succeeds { are_separate(result) }
 
-  var names = Names("plot"), plots = List<Plot>()
+  var plots = List<Plot>()
   source.each_row<PlotRow>((row, place) => {
     names.add(row.plot, place)
     plot = Plot { name: row.plot, x: row.x_m, y: row.y_m, width: row.width_m, length: row.length_m }
@@ -161,8 +182,8 @@ fn load_plots(source: Table) -> List<Plot> {
   plots
 }
 
-fn load_cages(source: Table) -> List<Cage> {
-  var names = Names("cage"), cages = List<Cage>()
+fn load_cages(source: Table, edit names: Names) -> List<Cage> {
+  var cages = List<Cage>()
   source.each_row<CageRow>((row, place) => {
     names.add(row.cage, place)
     if name_key(row.cage) == no_cage {
@@ -173,4 +194,59 @@ fn load_cages(source: Table) -> List<Cage> {
   })
 
   cages
+}
+
+fn load_growing(
+  source: Table,
+  samples: [Sample],
+  sample_names: Names,
+  plots: [Plot],
+  plot_names: Names,
+  cages: [Cage],
+  cage_names: Names,
+) -> List<Growing> {
+  var growing = List<Growing>()
+  var listed = Names("sample"), plots_in_use = Names("plot"), cages_in_use = Names("cage")
+  source.each_row<GrowingRow>((row, place) => {
+    sample = samples[sample_names.number_of(row.sample, place)]
+    listed.add(row.sample, place)
+    var spot = Spot { plot: plots[plot_names.number_of(row.plot, place)], cage: none }
+    plots_in_use.add(row.plot, place)
+    if row.cage is some(name) and not ["", no_cage].has(name_key(name)) {
+      spot.cage = cages[cage_names.number_of(name, place)]
+      cages_in_use.add(name, place)
+    }
+
+    growing.push(checked_growing(sample, spot, growing, place))
+  })
+
+  growing
+}
+
+// Fails unless the sample can flower on this spot, along with those on the lines above.
+fn checked_growing(sample: Sample, spot: Spot, above: [Growing], place: Place) -> Growing {
+  name = sample.name
+  plot = spot.plot
+  if sample.crop.life_cycle is :annual { fail place.mistake("the sample \"{name}\" is an annual") }
+  if sample.crop.area > plot.area() {
+    fail place.mistake("the plot \"{plot.name}\" is too small for \"{name}\"")
+  }
+
+  if spot.cage is some(cage) {
+    if sample.crop.area > cage.area {
+      fail place.mistake("the cage \"{cage.name}\" is too small for \"{name}\"")
+    }
+
+    if not plot.holds(cage) {
+      fail place.mistake("the cage \"{cage.name}\" is too large for the plot \"{plot.name}\"")
+    }
+  }
+
+  growing = Growing { sample, spot }
+  planting = growing.planting()
+  if above.first_where(other => not can_grow_together(other.planting(), planting)) is some(other) {
+    fail place.mistake("the sample \"{name}\" isn't kept apart from \"{other.sample.name}\"")
+  }
+
+  growing
 }

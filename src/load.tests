@@ -289,3 +289,98 @@ test "any other life cycle is a mistake, and so is a second column for it" {
   expect mistake_in(:species, with_life_cycle("life_cycle,life_cycle", "annual,biennial"))
     == "species, line 1: two columns have the same name"
 }
+
+// Loads this growing.csv for a bank whose leeks and beets need 20 m², and 100 m between them.
+fn bank_growing(text: Str) -> Bank {
+  all = Tables {
+    species: Table {
+      file: "species",
+      text: """
+        {File.species.text.lines()[0]},life_cycle
+        Leek,,insects,100,60,90,85,10,100,80,20,biennial
+        Beet,,wind,100,60,90,85,10,100,80,20,biennial
+        Bean,,insects,0,60,90,85,10,100,80,20,
+        """,
+    },
+    samples: Table {
+      file: "samples",
+      text: """
+        sample,species,seeds,reserve,threshold,flowers_from,flowers_to
+        L1,Leek,9,0,,,
+        L2,Leek,9,0,,,
+        Later,Leek,9,0,,91,99
+        B1,Beet,9,0,,,
+        B2,Beet,9,0,,,
+        Annual,Bean,9,0,,,
+        """,
+    },
+    tests: Table { file: "tests", text: "sample,date,tested,germinated" },
+    plots: Table {
+      file: "plots",
+      text: "plot,x_m,y_m,width_m,length_m\nP1,0,0,4,5\nNear,103.99,0,4,9\nFar,-104,0,4,5\nTiny,0,9,1,19.99",
+    },
+    cages: Table { file: "cages", text: "cage,area_m2\nLarge,20.0001\nC1,20\nSmall,19.9999" },
+    growing: Table { file: "growing", text },
+  }
+
+  load(all, start)
+}
+
+fn mistake_growing(rows: Str) -> Text {
+  _ = bank_growing("sample,plot,cage\n{rows}") catch e { return e.describe() }
+  "no mistake"
+}
+
+test "a growing sample gets just its plot and cage, and is no longer one to sow" {
+  nothing = each("", "-", " - ", "\u{200e}", "-\u{a0}")
+  bank = bank_growing("Cage,notes,sample,plot\nlarge,,l2,NEAR\n{nothing},,L1,p1\n{nothing},,B1,far")
+  expect bank.growing.map(each => {
+    "{each.sample.name} {each.spot.plot.name} {each.spot.cage?.name else "open"}"
+  }) == ["L2 Near Large", "L1 P1 open", "B1 Far open"]
+
+  expect bank.samples.map(each => copy each.name) == ["Later", "B2", "Annual"]
+}
+
+test "what's growing has to be known, and to be listed once" {
+  expect mistake_growing("L3,P1,") == `growing, line 2: there's no sample "L3"`
+  expect mistake_growing("L1,P2,") == `growing, line 2: there's no plot "P2"`
+  expect mistake_growing("L1,,") == `growing, line 2: there's no plot ""`
+  expect mistake_growing("L1,P1,C2") == `growing, line 2: there's no cage "C2"`
+  expect mistake_growing("L1,P1,\nl1,Far,") == `growing, line 3: the sample "l1" is listed twice`
+  expect mistake_growing("L1,P1,\nB1,p1,") == `growing, line 3: the plot "p1" is listed twice`
+  expect mistake_growing("L1,P1,C1\nB1,Far,c1") == `growing, line 3: the cage "c1" is listed twice`
+  expect bank_growing("sample,plot\nL1,P1") fails BadInput {
+    message: "the column cage is missing",
+    ..,
+  }
+}
+
+test "what's growing has to be a biennial, on a plot and in a cage that fit" {
+  expect mistake_growing("Annual,P1,") == `growing, line 2: the sample "Annual" is an annual`
+  expect mistake_growing("L1,Tiny,") == `growing, line 2: the plot "Tiny" is too small for "L1"`
+  expect mistake_growing("L1,P1,Small") == `growing, line 2: the cage "Small" is too small for "L1"`
+  expect mistake_growing("L1,P1,Large")
+    == `growing, line 2: the cage "Large" is too large for the plot "P1"`
+  expect mistake_growing("L1,P1,C1") == "no mistake"
+}
+
+test "growing samples have to be kept apart, by distance, a cage or their flowering days" {
+  expect mistake_growing("L1,P1,\nB1,Far,\nL2,Near,\nL3,P9,")
+    == `growing, line 4: the sample "L2" isn't kept apart from "L1"`
+  expect mistake_growing("B2,P1,C1\nB1,Near,Large")
+    == `growing, line 3: the sample "B1" isn't kept apart from "B2"`
+
+  rows = each("L1,P1,\nL2,Far,", "L1,P1,C1\nL2,Near,", "L1,P1,\nLater,Near,", "B1,P1,C1\nB2,Far,")
+  expect mistake_growing(rows) == "no mistake"
+}
+
+test "a damaged growing.csv is refused or planned, and never crashes" (
+  position: u8,
+  new_byte: u8?,
+) {
+  var damaged = copy "sample,plot,cage\nL1,P1,C1\nL2,Near,-\nB1,Far,\n".bytes
+  at = Int(position) % damaged.size
+  if new_byte is some(byte) { damaged[at] = byte } else { damaged.truncate(at) }
+  bank = bank_growing(damaged.utf8_lossy()) catch _ { return }
+  _ = plan.make_plan(bank, fixtures.three_seasons())
+}

@@ -13,7 +13,8 @@ import ./tables { BadInput, Table }
 
 // Plans which seed samples to regrow in each of the coming seasons.
 data Options {
-  folder: cli.File,          // holds species.csv, samples.csv, tests.csv, plots.csv and cages.csv
+  // holds species.csv, samples.csv, tests.csv, plots.csv, cages.csv and any growing.csv
+  folder: cli.File,
   start: Date,               // the first season's first day, such as 2027-03-15
   seasons: SeasonCount = 5,  // how many yearly seasons to plan
 }
@@ -29,11 +30,17 @@ fn read_tables(folder: Path) -> Tables {
     tests: read_table(folder, "tests.csv"),
     plots: read_table(folder, "plots.csv"),
     cages: read_table(folder, "cages.csv"),
+    growing: read_table_if_there(folder, "growing.csv"),
   }
 }
 
 fn read_table(folder: Path, file: Str) -> Table {
   Table { file, text: io.read_text("{folder}/{file}") }
+}
+
+// A link to nothing is there, though reading it fails as if it were missing.
+fn read_table_if_there(folder: Path, file: Str) -> Table? {
+  if io.exists("{folder}/{file}") { read_table(folder, file) } else { none }
 }
 
 fn report_too_many_seasons() -> u8 {
