@@ -80,6 +80,9 @@ def banks(rng):
     yield "rye", make_bank(rng, [make_species("rye", "wind", 5)], make_plots(rng, 2000), 0)
     cereals = [make_species(name, "insects", 0) for name in ["wheat", "barley", "oats"]]
     yield "cereals", make_bank(rng, cereals, make_plots(rng, 5000), 60)
+    roots = [make_species(name, "wind", 5) for name in ["rye", "beet", "chard"]]
+    roots[1:] = [species | dict(life_cycle="biennial", crosses_with="beet") for species in roots[1:]]
+    yield "beets", make_bank(rng, roots, make_plots(rng, 2000), 0)
     for seed in range(COUNT):
         yield f"seed {seed}", draw_bank(random.Random(seed))
 

@@ -47,6 +47,7 @@ class Sample:
     def __init__(self, row, species, tests, start):
         self.__dict__.update(species | {key: value for key, value in row.items() if value != ""})
         self.relatives = {self.species, *self.crosses_with.split(";")}
+        self.is_biennial = species.get("life_cycle") == "biennial"
         self.spare = self.seeds - self.reserve
         self.is_tested = bool(tests)
         if tests:

@@ -1,5 +1,6 @@
 #!/usr/bin/env python3
 """Plans a made-up national bank with the built program, and checks the plan against the rules.
+It's planned as all annuals, then with some biennials, and then a year later with those growing.
 
 usage: national.py [SAMPLES PLOTS CAGES SPECIES]
 """
@@ -61,7 +62,17 @@ tables = dict(
     ],
 )
 
-plan = printed_plan.run(tables, date(2027, 3, 15), SEASONS)
-print(f"{plan.seconds:.1f} s for {plan.summary}")
-assert all(plan.seasons), "a season is empty"
-plan.check()
+
+def checked_plan(year):
+    plan = printed_plan.run(tables, date(year, 3, 15), SEASONS)
+    print(f"{plan.seconds:.1f} s for {plan.summary}")
+    assert all(plan.seasons), "a season is empty"
+    plan.check()
+    return plan
+
+
+checked_plan(2027)
+for species in tables["species"][1::3]:
+    species["life_cycle"] = "biennial"
+tables["growing"] = checked_plan(2027).next_growing()
+assert checked_plan(2028).growing

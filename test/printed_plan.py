@@ -7,6 +7,7 @@ import csv
 import itertools
 import os
 import re
+import shutil
 import subprocess
 import time
 from collections import defaultdict, namedtuple
@@ -16,11 +17,12 @@ from model import Sample
 
 COLUMNS = dict(
     species="species crosses_with pollinator isolation_m flowers_from flowers_to threshold"
-    " sigma_years plants survival area_m2",
+    " sigma_years plants survival area_m2 life_cycle",
     samples="sample species seeds reserve threshold flowers_from flowers_to",
     tests="sample date tested germinated",
     plots="plot x_m y_m width_m length_m",
     cages="cage area_m2",
+    growing="sample plot cage",
 )
 
 Planting = namedtuple("Planting", "sample plot cage")
@@ -28,7 +30,8 @@ Planting = namedtuple("Planting", "sample plot cage")
 
 def run(tables, start, seasons, max_seconds=None):
     """Saves each table's rows in the folder "bank", and returns the Plan that's printed for it."""
-    os.makedirs("bank", exist_ok=True)
+    shutil.rmtree("bank", ignore_errors=True)
+    os.makedirs("bank")
     for name, rows in tables.items():
         with open(f"bank/{name}.csv", "w", newline="") as file:
             writer = csv.DictWriter(file, COLUMNS[name].split())
@@ -92,12 +95,16 @@ class Ground:
 
     def add(self, planting):
         self.plantings.append(planting)
-        del self.plots[planting.plot["plot"]]
+        self.hold(planting.plot)
         if planting.cage:
             del self.cages[planting.cage["cage"]]
 
-    def has_spot(self, sample):
-        plots = [plot for plot in self.plots.values() if sample.area_m2 <= area(plot)]
+    def hold(self, plot):
+        del self.plots[plot["plot"]]
+
+    def has_spot(self, sample, when_sown):
+        free = [plot for name, plot in self.plots.items() if name in when_sown.plots]
+        plots = [plot for plot in free if sample.area_m2 <= area(plot)]
         cages = [cage for cage in self.cages.values() if sample.area_m2 <= cage["area_m2"]]
         smallest = sorted(cages, key=lambda cage: cage["area_m2"])[:1]  # It fits wherever any does.
         rivals = plots and [each for each in self.plantings if are_rivals(each.sample, sample)]
@@ -114,7 +121,8 @@ class Plan:
         self.summary, self.sections, self.seconds = summary, sections, seconds
         self.plots = {row["plot"]: row for row in tables["plots"]}
         self.cages = {row["cage"]: row for row in tables["cages"]}
-        *self.days, self.end = [anniversary(start, n).toordinal() for n in range(seasons + 1)]
+        self.days = [anniversary(start, n).toordinal() for n in range(seasons + 1)]
+        self.end = self.days[-1]
         self.titles = [f"Season {n + 1}, from {anniversary(start, n)}" for n in range(seasons)]
 
         species = {row["species"]: row for row in tables["species"]}
@@ -125,30 +133,44 @@ class Plan:
             row["sample"]: Sample(row, species[row["species"]], tests[row["sample"]], self.days[0])
             for row in tables["samples"]
         }
-        tested = [sample for sample in self.samples.values() if sample.is_tested]
+        rows = tables.get("growing", [])
+        self.growing = [self.planting(r["sample"], "", r["plot"], r["cage"] or "-") for r in rows]
+        growing = {each.sample for each in self.growing}
+        self.to_plan = [sample for sample in self.samples.values() if sample not in growing]
+        tested = [sample for sample in self.to_plan if sample.is_tested]
         self.ranked = sorted(tested, key=lambda sample: sample.urgency)
 
         self.seasons = [[self.planting(*row) for row in sections[title]] for title in self.titles]
         self.sown_in = {each.sample: n for n, season in enumerate(self.seasons) for each in season}
+
+        # These go on to the season after the plan.
+        self.flowering = [list(self.growing)] + [[] for _ in self.seasons]
+        self.first_years = [[] for _ in self.flowering]
+        for n, season in enumerate(self.seasons):
+            for each in season:
+                self.flowering[n + each.sample.is_biennial].append(each)
+                self.first_years[n] += [each] * each.sample.is_biennial
 
     def planting(self, name, _species, plot, cage, *_):
         return Planting(self.samples[name], self.plots[plot], cage != "-" and self.cages[cage])
 
     def check(self):
         assert len(self.sown_in) == sum(map(len, self.seasons)), "a sample is sown twice"
-        for title, day, plantings in zip(self.titles, self.days, self.seasons):
-            self.check_layout(plantings)
+        assert set(self.sown_in) <= set(self.ranked), "a growing or untested sample is sown"
+        for plantings, first_years in zip(self.flowering, self.first_years):
+            self.check_layout(plantings, first_years)
+        for season, (title, plantings) in enumerate(zip(self.titles, self.seasons)):
             urgencies = [each.sample.urgency for each in plantings]
             assert_same(urgencies, sorted(urgencies))
             for each, row in zip(plantings, self.sections[title]):
-                self.check_sowing(each.sample, day, row)
+                self.check_sowing(each.sample, season, row)
         for season in range(len(self.seasons)):
             self.check_waiting(season)
         self.check_lists()
 
-    def check_layout(self, plantings):
+    def check_layout(self, plantings, first_years):
         """Rules 1 and 5."""
-        assert is_distinct([each.plot["plot"] for each in plantings])
+        assert is_distinct([each.plot["plot"] for each in plantings + first_years])
         assert is_distinct([each.cage["cage"] for each in plantings if each.cage])
         for a, b in itertools.combinations(plantings, 2):
             assert not share_pollen(a, b), f"{a.sample.sample} crosses with {b.sample.sample}"
@@ -156,9 +178,9 @@ class Plan:
             assert sample.area_m2 <= area(plot), sample.sample
             assert not cage or sample.area_m2 <= cage["area_m2"] <= area(plot), sample.sample
 
-    def check_sowing(self, sample, day, row):
+    def check_sowing(self, sample, season, row):
         """Rules 2 and 3."""
-        seeds = int(row[5])
+        day, seeds = self.days[season], int(row[5])
         plants = sample.plants_from(seeds, day)
         is_short = plants < sample.plants
         assert sample.seeds - seeds >= sample.reserve, f"takes the reserve: {row}"
@@ -167,23 +189,31 @@ class Plan:
         assert plants >= 1 and sample.due <= self.end, f"shouldn't be sown: {row}"
 
         is_late = is_short or sample.germination(day) < sample.threshold * 100
-        notes = ", ".join(["late"] * is_late + [f"short of {sample.plants} plants"] * is_short)
-        first = date.fromordinal(day + sample.flowers_from - 1)
-        last = date.fromordinal(day + sample.flowers_to - 1)
-        expected = [percent(sample.germination(day)), str(seeds), str(plants), f"{first} to {last}"]
-        expected += [self.due_text(sample)] + [notes] * is_late
+        notes = ["late"] * is_late + [f"short of {sample.plants} plants"] * is_short
+        notes += ["biennial"] * sample.is_biennial
+        expected = [percent(sample.germination(day)), str(seeds), str(plants)]
+        expected += [self.flowers(sample, season + sample.is_biennial), self.due_text(sample)]
+        expected += [", ".join(notes)] * bool(notes)
         assert row[1] == sample.species and row[4:] == expected, (row, expected)
 
     def check_waiting(self, season):
         """Rule 4: with only the more urgent samples planted, one that waits has nowhere to go."""
-        planted = {each.sample: each for each in self.seasons[season]}
-        ground = Ground(self.plots, self.cages)
+        grounds = {n: Ground(self.plots, self.cages) for n in [season, season + 1]}
+        planted = {each.sample: each for plantings in self.seasons for each in plantings}
+        for each in self.growing if season == 0 else []:
+            grounds[0].add(each)
         for sample in self.ranked:
-            if sample in planted:
-                ground.add(planted[sample])
-            elif sample.due <= self.end and self.sown_in.get(sample, season) >= season:
+            if self.sown_in.get(sample, season + 1) > season and sample.due <= self.end:
                 if sample.plants_from(sample.spare, self.days[season]) >= 1:
-                    assert not ground.has_spot(sample), f"{sample.sample} waits needlessly"
+                    in_flower = grounds[season + sample.is_biennial]
+                    has_spot = in_flower.has_spot(sample, grounds[season])
+                    assert not has_spot, f"{sample.sample} waits needlessly"
+            if sample in planted:
+                sown = self.sown_in[sample]
+                if sample.is_biennial and sown in grounds:
+                    grounds[sown].hold(planted[sample].plot)
+                if sown + sample.is_biennial in grounds:
+                    grounds[sown + sample.is_biennial].add(planted[sample])
 
     def check_lists(self):
         """Rule 6."""
@@ -198,17 +228,40 @@ class Plan:
                 late.append(self.outlook(sample) + [f"sown in season {season + 1}"])
             else:
                 in_time += 1
-        untested = sorted([s.sample, s.species] for s in self.samples.values() if not s.is_tested)
+        untested = sorted([s.sample, s.species] for s in self.to_plan if not s.is_tested)
 
         lists = {"Not due in these seasons": not_due, "Untested, and so not planned": untested}
         lists = {"Reached too late": late} | {title: rows for title, rows in lists.items() if rows}
-        assert_same(self.sections, self.titles + list(lists))
+        titles = []
+        for season in range(len(self.flowering)):
+            titles += self.titles[season : season + 1]
+            if rows := self.second_years(season):
+                titles.append(f"Second-year plants in season {season + 1}")
+                assert_same(self.sections[titles[-1]], rows)
+        assert_same(self.sections, titles + list(lists))
         for title, rows in lists.items():
             assert_same(self.sections[title], rows)
         assert self.summary == (
             f"{len(self.samples):,} sample{'s' * (len(self.samples) != 1)}: {in_time:,} sown in"
             f" time, {len(late):,} too late, {len(not_due):,} not due, {len(untested):,} untested"
+            + f", {len(self.growing):,} growing" * bool(self.growing)
         ), self.summary
+
+    def second_years(self, season):
+        return sorted(
+            [s.sample, s.species, plot["plot"], cage["cage"] if cage else "-", self.flowers(s, season)]
+            for s, plot, cage in self.flowering[season]
+            if s.is_biennial
+        )
+
+    def flowers(self, sample, season):
+        days = [self.days[season] + day - 1 for day in [sample.flowers_from, sample.flowers_to]]
+        return "{} to {}".format(*map(date.fromordinal, days))
+
+    def next_growing(self):
+        """Returns the rows of next year's growing.csv, made as README.md says."""
+        rows = self.sections.get("Second-year plants in season 2", [])
+        return [dict(sample=sample, plot=plot, cage=cage) for sample, _, plot, cage, _ in rows]
 
     def due_text(self, sample):
         if sample.due > date.max.toordinal():

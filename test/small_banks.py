@@ -2,6 +2,7 @@
 """Plans many small, varied banks with the built program, and checks each plan against the rules.
 
 The national bank has such a backlog that nothing in it is sown in time. These reach the rest.
+Each is planned as all annuals, then with some biennials, and then a year later with those growing.
 
 usage: small_banks.py [COUNT]
 """
@@ -73,27 +74,44 @@ def make_bank(rng, start):
     )
 
 
+def make_plans(rng, start):
+    bank, seasons = make_bank(rng, start), rng.randint(1, 5)
+    annuals = printed_plan.run(bank, start, seasons)
+
+    for species in bank["species"]:
+        species["life_cycle"] = rng.choice(["", "annual", "biennial", "biennial"])
+    mixed = printed_plan.run(bank, start, seasons)
+
+    bank["growing"] = mixed.next_growing()
+    return [annuals, mixed, printed_plan.run(bank, printed_plan.anniversary(start, 1), seasons)]
+
+
 # Some plan has to print each of these, or the banks have become too easy.
 unseen = {
     "c0", "late", "late, short of 100 plants", "already", "after 9999",
+    "biennial", "late, short of 100 plants, biennial",
     "germination", "seed count", "sown in season 3",
     "not sown: no seed above the reserve",
     "not sown: the spare seed wouldn't give one plant",
     "not sown: no plot is large enough",
     "not sown: more urgent samples take the room",
 }
-waited_and_in_time = 0
+waited_and_in_time = caged_and_growing = 0
 for seed in range(COUNT):
     rng = random.Random(seed)
     start = rng.choice(STARTS)
     try:
-        plan = printed_plan.run(make_bank(rng, start), start, rng.randint(1, 5))
-        plan.check()
+        plans = make_plans(rng, start)
+        for plan in plans:
+            plan.check()
     except Exception:
         print(f"The bank with the seed {seed} failed.")
         raise
-    unseen -= {cell for rows in plan.sections.values() for row in rows for cell in row}
-    waited_and_in_time += sum(n > 0 and each.due > plan.days[n] for each, n in plan.sown_in.items())
+    for plan in plans:
+        unseen -= {cell for rows in plan.sections.values() for row in rows for cell in row}
+        sown = plan.sown_in.items()
+        waited_and_in_time += sum(n > 0 and each.due > plan.days[n] for each, n in sown)
+        caged_and_growing += sum(bool(each.cage) for each in plan.growing)
 
-assert not unseen and waited_and_in_time, unseen
-print(f"{COUNT} plans keep the rules. {waited_and_in_time} samples waited and were still in time.")
+assert not unseen and waited_and_in_time and caged_and_growing, unseen
+print(f"{COUNT} banks keep the rules. {waited_and_in_time} samples waited and were still in time.")
