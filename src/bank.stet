@@ -1,7 +1,6 @@
 // What the curator supplies.
-import ./field { Field }
-import ./layout { is_usable }
-import ./planting { Crop, Planting, Spot, already_growing, can_grow_together }
+import ./field { Cage, Field, Plot }
+import ./planting { Crop, Planting, Spot, already_growing, can_grow_together, is_large_enough }
 import ./sowing { Percent, Stand, Stock }
 import ./viability { GerminationTest, Sigma }
 
@@ -32,9 +31,13 @@ pub fn Growing.planting(self) -> Planting {
   Planting { rank: already_growing, crop: @sample.crop, spot: @spot }
 }
 
-// Each has enough of the field's ground, and is in no other's way.
-pub spec fn can_all_flower(field: Field, growing: [Growing]) -> Bool {
-  (every each in growing { is_usable(field, each.spot, each.sample.crop) })
+// Each has enough ground, from among these plots and cages, and is in no other's way.
+pub spec fn can_all_flower(plots: [Plot], cages: [Cage], growing: [Growing]) -> Bool {
+  (every each in growing {
+    plots.has(each.spot.plot)
+      and (if each.spot.cage is some(cage) { cages.has(cage) } else { true })
+      and is_large_enough(each.spot.plot, each.spot.cage, each.sample.crop)
+  })
     and every i, a in growing {
       every j, b in growing { i == j or can_grow_together(a.planting(), b.planting()) }
     }

@@ -71,9 +71,9 @@ pub fn Calendar.date_in(self, season: Size, day: Day) -> Date {
 
 // Isolation is only checked within a season, so it matters that no two seasons share a date. That
 // includes the one after the plan.
-pub proof fn seasons_never_overlap(calendar: Calendar, earlier: Size, later: Size, a: Day, b: Day) {
+pub proof fn seasons_never_overlap(calendar: Calendar, earlier: Size, later: Size, day: Day) {
   require earlier < later <= calendar.season_count()
-  claim epoch_day(calendar.date_in(earlier, a)) < epoch_day(calendar.date_in(later, b))
+  claim epoch_day(calendar.date_in(earlier, day)) < epoch_day(calendar.sowing_date(later))
 }
 
 test "a leap day start keeps every season's days inside it" {

@@ -3,7 +3,9 @@ import csv { Csv }
 import time { Date }
 import ./bank { Bank, Growing, Sample, can_all_flower }
 import ./field { Area, Cage, Coordinate, Distance, Field, Plot, Side, no_cage }
-import ./planting { Crop, Day, Flowering, LifeCycle, Pollinator, Spot, can_grow_together }
+import ./planting {
+  Crop, Day, Flowering, LifeCycle, Pollinator, Spot, can_grow_together, is_large_enough,
+}
 import ./sowing { Percent, PlantCount, SeedCount, Stand, Stock }
 import ./tables { Names, Place, Table, name_key }
 import ./viability { GerminationTest, Sigma }
@@ -58,7 +60,9 @@ const digits = ascii_set("0123456789")
 pub fn load(tables: Tables, start: Date) -> Bank {
   // Otherwise the same ground could be booked twice, under two names.
   claim if succeeds { are_separate(result.field.plots) }
-  claim if succeeds { can_all_flower(result.field, result.growing) }
+  claim if succeeds {
+    can_all_flower(result.field.plots, result.field.cages, result.growing)
+  }
 
   var species_names = Names("species"), sample_names = Names("sample"), samples = List<Sample>()
   species = load_species(tables.species, edit species_names)
@@ -205,9 +209,13 @@ fn load_growing(
   cages: [Cage],
   cage_names: Names,
 ) -> List<Growing> {
+  claim if succeeds { can_all_flower(plots, cages, result) }
+
   var growing = List<Growing>()
   var listed = Names("sample"), plots_in_use = Names("plot"), cages_in_use = Names("cage")
   source.each_row<GrowingRow>((row, place) => {
+    invariant can_all_flower(plots, cages, growing)
+
     sample = samples[sample_names.number_of(row.sample, place)]
     listed.add(row.sample, place)
     var spot = Spot { plot: plots[plot_names.number_of(row.plot, place)], cage: none }
@@ -225,6 +233,15 @@ fn load_growing(
 
 // Fails unless the sample can flower on this spot, along with those on the lines above.
 fn checked_growing(sample: Sample, spot: Spot, above: [Growing], place: Place) -> Growing {
+  claim if succeeds {
+    result.spot == spot
+      and is_large_enough(spot.plot, spot.cage, result.sample.crop)
+      and every other in above {
+        can_grow_together(other.planting(), result.planting())
+          and can_grow_together(result.planting(), other.planting())
+      }
+  }
+
   name = sample.name
   plot = spot.plot
   if sample.crop.life_cycle is :annual { fail place.mistake("the sample \"{name}\" is an annual") }

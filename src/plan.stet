@@ -1,6 +1,7 @@
 // Puts a bank's samples in order of urgency, schedules them, and says what becomes of each.
 import ./bank { Bank, Growing, Sample, can_all_flower }
 import ./calendar { Calendar }
+import ./draft { are_overwintered }
 import ./field { Field }
 import ./layout { Layout, is_usable }
 import ./outlook {
@@ -8,8 +9,8 @@ import ./outlook {
   wants_a_spot,
 }
 import ./planting { Crop, Planting, can_grow_together }
-import ./schedule { Request }
-import ./season { is_crowded_out }
+import ./schedule { Request, is_fair }
+import ./season { is_crowded_out, more_plantings_crowd_too }
 import ./sowing { Sowing }
 
 // `entries` are most urgent first, so a planting's rank is its sample's place among them.
@@ -30,6 +31,8 @@ pub data Booking { season: Size, planting: Planting, sowing: Sowing }
 pub type Obstacle = no_spare_seed | too_weak | no_plot | no_room
 
 pub fn Booking.flowering_season(self) -> Int {
+  claim result == if @planting.crop.life_cycle is :biennial { @season + 1 } else { @season }
+
   @season + @planting.crop.life_cycle.seasons_to_flower
 }
 
@@ -150,7 +153,7 @@ spec fn is_as_urgent(first: Outlook, second: Outlook) -> Bool {
 }
 
 pub fn make_plan(bank: Bank, calendar: Calendar) -> Plan {
-  proved require can_all_flower(bank.field, bank.growing)
+  proved require can_all_flower(bank.field.plots, bank.field.cages, bank.growing)
   claim keeps_the_rules(bank.field, calendar, bank.growing, result.entries)
   claim result.calendar == calendar and identical(result.growing, bank.growing)
   claim every entry in result.entries { has_right_due_date(entry.outlook, calendar) }
@@ -190,7 +193,7 @@ pub fn make_plan(bank: Bank, calendar: Calendar) -> Plan {
 }
 
 fn book(field: Field, growing: [Growing], outlooks: [Outlook], calendar: Calendar) -> List<Entry> {
-  proved require can_all_flower(field, growing)
+  proved require can_all_flower(field.plots, field.cages, growing)
   proved require every each in outlooks {
     has_right_due_date(each, calendar) and has_right_sowings(each, calendar)
   }
@@ -211,7 +214,132 @@ fn book(field: Field, growing: [Growing], outlooks: [Outlook], calendar: Calenda
     }
   })
 
+  prove every rank, entry in entries { is_in(seasons, rank, entry) }
+  prove every at, layout in seasons {
+    every each in layout.plantings {
+      not each.is_flowering or is_booked(each, at, growing, entries)
+    }
+  } by {
+    if each.is_flowering and each.rank >= 0 {
+      prove each.rank < entries.size and entries[each.rank].fate is :sown(_)
+      if entries[each.rank].fate is :sown(booking) {
+        schedule.flowers_once(
+          field,
+          in_the_ground,
+          requests,
+          seasons,
+          each,
+          at,
+          booking.planting,
+          booking.flowering_season(),
+        )
+      }
+    }
+  }
+
+  proof first_years_are_booked(seasons, growing, entries)
+  prove every i, a in entries {
+    every j, b in entries { i == j or are_apart(a, b) }
+  } by {
+    are_kept_apart(seasons, i, a, j, b)
+  }
+
+  prove every rank, entry in entries {
+    every each in growing { leaves_alone(entry, each) }
+  } by {
+    is_left_alone(seasons, rank, entry, each)
+  }
+
+  prove every at in 0..calendar.season_count() {
+    every rank in 0..entries.size { waits_fairly(field, calendar, growing, entries, rank, at) }
+  } by {
+    wait_is_fair(field, calendar, growing, entries, requests, seasons, rank, at)
+  }
+
   entries
+}
+
+// If the entry is sown, it stands in each of its seasons.
+spec fn is_in(seasons: [Layout], rank: Int, entry: Entry) -> Bool {
+  :sown(booking) = entry.fate else return true
+  planting = booking.planting
+  planting.rank == rank
+    and planting.is_flowering
+    and booking.flowering_season() < seasons.size
+    and seasons[booking.flowering_season()].plantings.has(planting)
+    and (planting.crop.life_cycle is :annual
+      or seasons[booking.season].plantings.has(planting.first_year()))
+}
+
+// A planting that stands in this season was already growing, or is an entry's.
+spec fn is_booked(planting: Planting, at: Int, growing: [Growing], entries: [Entry]) -> Bool {
+  if planting.rank < 0 {
+    return at == 0 and growing.map(each => each.planting()).has(planting)
+  }
+
+  planting.rank < entries.size and planting_in(entries[planting.rank], at) == planting
+}
+
+spec fn are_all_booked(seasons: [Layout], growing: [Growing], entries: [Entry]) -> Bool {
+  every at, layout in seasons {
+    every each in layout.plantings { is_booked(each, at, growing, entries) }
+  }
+}
+
+proof fn first_years_are_booked(seasons: [Layout], growing: [Growing], entries: [Entry]) {
+  require every at in 0..seasons.size - 1 {
+    are_overwintered(seasons[at].plantings, seasons[at + 1].plantings)
+  }
+
+  require every at, layout in seasons {
+    every each in layout.plantings {
+      if each.is_flowering { is_booked(each, at, growing, entries) } else { at < seasons.size - 1 }
+    }
+  }
+
+  claim are_all_booked(seasons, growing, entries)
+}
+
+proof fn wait_is_fair(
+  field: Field,
+  calendar: Calendar,
+  growing: [Growing],
+  entries: [Entry],
+  requests: [Request],
+  seasons: [Layout],
+  rank: Size,
+  at: Size,
+) {
+  require rank < entries.size, requests.size == entries.size
+  require is_fair(field, requests, seasons, at), are_all_booked(seasons, growing, entries)
+  require requests[rank].crop == entries[rank].outlook.sample.crop
+  require at < requests[rank].sowable_seasons
+    or not wants_a_spot(entries[rank].outlook, calendar, at)
+  claim waits_fairly(field, calendar, growing, entries, rank, at)
+
+  crop = requests[rank].crop
+  flowers = at + crop.life_cycle.seasons_to_flower
+  more_plantings_crowd_too(
+    field,
+    seasons[at].plantings,
+    seasons[flowers].plantings,
+    plantings_in(growing, entries, at),
+    plantings_in(growing, entries, flowers),
+    rank,
+    rank,
+    crop,
+  )
+}
+
+proof fn is_left_alone(seasons: [Layout], rank: Size, entry: Entry, growing: Growing) {
+  require is_in(seasons, rank, entry)
+  require seasons.size > 0 and seasons[0].plantings.has(growing.planting())
+  claim leaves_alone(entry, growing)
+}
+
+proof fn are_kept_apart(seasons: [Layout], i: Int, a: Entry, j: Int, b: Entry) {
+  require is_in(seasons, i, a), is_in(seasons, j, b)
+  claim i == j or are_apart(a, b)
 }
 
 fn fate_of(rank: Size, waiting: Outlook, seasons: [Layout]) -> Fate? {
@@ -261,7 +389,7 @@ pub fn Entry.is_late(self, calendar: Calendar) -> Bool {
 // The harm that calling a sample late has to warn of. One that isn't called late is still at its
 // threshold, with seed for a full stand, when it's sown or else when the next plan starts.
 pub proof fn no_loss_goes_unreported(bank: Bank, calendar: Calendar, entry: Entry) {
-  require can_all_flower(bank.field, bank.growing)
+  require can_all_flower(bank.field.plots, bank.field.cages, bank.growing)
   require make_plan(bank, calendar).entries.any(each => identical(each, entry))
   require never_rises(entry.outlook.sample, calendar)
   claim if entry.fate is :sown(booking) {

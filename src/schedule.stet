@@ -1,4 +1,8 @@
 // Spreads samples over the coming seasons, each as early as the more urgent ones allow.
+import ./draft {
+  Draft, adds, are_overwintered, is_crowded_out_if_shut_out, is_planted_before, keeps_fixed,
+  stays_shut_out,
+}
 import ./field { Field }
 import ./layout { Layout, is_sound }
 import ./planting { Crop, Planting, already_growing }
@@ -6,14 +10,6 @@ import ./season { Candidate, is_crowded_out }
 
 // A sample that can be sown in any of the first `sowable_seasons`. Its rank is its place in a list.
 pub data Request { crop: Crop, sowable_seasons: Size }
-
-pub spec fn is_planted(plantings: [Planting], rank: Int) -> Bool {
-  any each in plantings { each.rank == rank }
-}
-
-pub spec fn is_planted_before(seasons: [Layout], end: Int, rank: Int) -> Bool {
-  any at, layout in seasons { at < end and is_planted(layout.plantings, rank) }
-}
 
 // Returns the season that sowed a planting which stands in the season `at`.
 pub spec fn season_sown(planting: Planting, at: Int) -> Int {
@@ -40,22 +36,9 @@ pub spec fn is_allowed(
       } else {
         each.rank < requests.size
           and each.crop == requests[each.rank].crop
-          and 0
-            <= season_sown(each, at)
-            < min(requests[each.rank].sowable_seasons, seasons.size - 1)
+          and 0 <= season_sown(each, at) < seasons.size - 1
+          and season_sown(each, at) < requests[each.rank].sowable_seasons
           and not is_planted_before(seasons, season_sown(each, at), each.rank)
-      }
-    }
-}
-
-// The biennials that are sown in one season are just those that flower in the next.
-pub spec fn are_overwintered(first: [Planting], second: [Planting]) -> Bool {
-  (every each in second {
-    each.crop.life_cycle is :annual or not each.is_flowering or first.has(each.first_year())
-  })
-    and every each in first {
-      each.is_flowering or any next in second {
-        next.crop.life_cycle is :biennial and next.is_flowering and next.first_year() == each
       }
     }
 }
@@ -84,7 +67,10 @@ pub fn schedule(
   season_count: Size,
 ) -> List<Layout> {
   proved require is_sound(field, growing)
-  proved require every each in growing { each.rank == already_growing and each.is_flowering }
+  proved require every each in growing {
+    each.rank == already_growing and each.is_flowering and each.crop.life_cycle is :biennial
+  }
+
   claim result.size == season_count + 1
   claim every at in 0..result.size { is_allowed(field, growing, requests, result, at) }
   claim every each in growing { result[0].plantings.has(each) }
@@ -94,60 +80,140 @@ pub fn schedule(
 
   claim every at in 0..season_count { is_fair(field, requests, result, at) }
 
-  var seasons = List.filled_by(season_count + 1, _ => Layout(field, []))
-  seasons[0] = Layout(field, growing)
-
-  // Once a season turns a sample away, its more urgent plantings stay where they are. Moving one
-  // later could open up the very spot that it lacked, and hand that to a less urgent sample.
-  var settled_before = List.filled(seasons.size, 0)
-
-  // A backlog holds the same crop many times over, and what crowded one out crowds out the rest.
-  var first_worth_trying = Map<Crop, Size>()
+  var plan = Draft(field, growing, season_count)
   for rank, request in requests {
-    // Turning away a sample that's too large for every plot would needlessly stop others moving.
-    if not field.has_plot_of(request.crop.area) { continue }
+    invariant plan.field == field and plan.seasons.size == season_count + 1
+    invariant plan.is_ready_for(rank)
+    invariant every each in growing { plan.seasons[0].plantings.has(each) }
+    invariant every at in 0..plan.seasons.size {
+      is_allowed(field, growing, requests, plan.seasons, at)
+    }
 
-    candidate = Candidate { rank, crop: request.crop }
-    first = first_worth_trying.get(request.crop) else 0
-    for at in 0..min(request.sowable_seasons, season_count) {
-      if at >= first and not seasons[at].is_full() {
-        if sow(field, edit seasons, at, settled_before[at], candidate) { break }
-        first_worth_trying[request.crop] = at + 1
-      }
+    invariant every earlier in 0..rank { is_dealt_with(plan, earlier, requests[earlier]) }
 
-      // If a biennial could have been sown on a plot, it's the next season that turned it away.
-      settled_before[at] = rank
-      if request.crop.life_cycle is :biennial and seasons[at].has_free_plot_of(request.crop.area) {
-        settled_before[at + 1] = rank
+    spec before = plan
+    end = min(request.sowable_seasons, season_count)
+    plan.place(Candidate { rank, crop: request.crop }, end)
+    prove every sown in 0..end {
+      if adds(before.seasons, plan.seasons, sown, Candidate { rank, crop: request.crop }) {
+        every at in 0..plan.seasons.size { is_allowed(field, growing, requests, plan.seasons, at) }
       }
+    } by {
+      stays_allowed(growing, requests, before, plan, rank, sown)
+    }
+
+    prove every earlier in 0..rank { is_dealt_with(plan, earlier, requests[earlier]) } by {
+      stays_dealt_with(before, plan, earlier, requests[earlier])
     }
   }
 
-  seasons
+  proof is_fair_at_last(plan, requests)
+  plan.seasons
 }
 
-// Returns false, and changes nothing, if the candidate can't be sown in this season.
-fn sow(
+// No sample is sown twice, so it only flowers in one place and season.
+pub proof fn flowers_once(
   field: Field,
-  edit seasons: List<Layout>,
-  at: Size,
-  settled_before: Int,
-  candidate: Candidate,
-) -> Bool {
-  from field
-
-  match candidate.crop.life_cycle {
-    :annual => {
-      plantings = season.with_added(seasons[at], settled_before, candidate) else return false
-      seasons[at] = Layout(field, plantings)
-    }
-    :biennial => {
-      spot = season.best_spot(seasons[at], seasons[at + 1], candidate) else return false
-      planting = candidate.planted_at(spot)
-      seasons[at].add(planting.first_year())
-      seasons[at + 1].add(planting)
-    }
+  growing: [Planting],
+  requests: [Request],
+  seasons: [Layout],
+  a: Planting,
+  a_at: Size,
+  b: Planting,
+  b_at: Size,
+) {
+  require every at in 0..seasons.size { is_allowed(field, growing, requests, seasons, at) }
+  require every at in 0..seasons.size - 1 {
+    are_overwintered(seasons[at].plantings, seasons[at + 1].plantings)
   }
 
-  true
+  require a_at < seasons.size and seasons[a_at].plantings.has(a) and a.is_flowering
+  require b_at < seasons.size and seasons[b_at].plantings.has(b) and b.is_flowering
+  require a.rank == b.rank and a.rank >= 0
+  claim a == b and a_at == b_at
+
+  prove is_planted_before(seasons, season_sown(a, a_at) + 1, a.rank)
+  prove is_planted_before(seasons, season_sown(b, b_at) + 1, b.rank)
+}
+
+// Every season that could have sown the request, before any that did, has shut it out for good.
+spec fn is_dealt_with(plan: Draft, rank: Int, request: Request) -> Bool {
+  every at in 0..min(request.sowable_seasons, plan.seasons.size - 1) {
+    is_planted_before(plan.seasons, at + 1, rank) or plan.shuts_out(at, rank, request.crop)
+  }
+}
+
+proof fn stays_dealt_with(before: Draft, after: Draft, rank: Int, request: Request) {
+  require keeps_fixed(before, after), is_dealt_with(before, rank, request)
+  claim is_dealt_with(after, rank, request)
+
+  stays_shut_out(before, after, rank, rank)
+}
+
+proof fn stays_allowed(
+  growing: [Planting],
+  requests: [Request],
+  before: Draft,
+  after: Draft,
+  rank: Size,
+  sown: Int,
+) {
+  require rank < requests.size, before.is_ready_for(rank), after.field == before.field
+  require every at in 0..before.seasons.size {
+    is_allowed(before.field, growing, requests, before.seasons, at)
+  }
+
+  require every each in growing { each.crop.life_cycle is :biennial }
+  require sown < requests[rank].sowable_seasons
+  require adds(before.seasons, after.seasons, sown, Candidate { rank, crop: requests[rank].crop })
+  claim every at in 0..after.seasons.size {
+    is_allowed(after.field, growing, requests, after.seasons, at)
+  } by {
+    prove is_allowed(before.field, growing, requests, before.seasons, at)
+    prove not is_planted_before(after.seasons, sown, rank)
+    prove every end: Int {
+      every other in 0..rank {
+        if is_planted_before(after.seasons, end, other) {
+          is_planted_before(before.seasons, end, other)
+        }
+      }
+    }
+
+    was = before.seasons[at].plantings
+    now = after.seasons[at].plantings
+    prove every i, later in now {
+      every j in 0..i { later.rank < 0 or now[j].rank < later.rank }
+    }
+
+    prove every i, each in now {
+      if i < was.size {
+        season_sown(each, at) == season_sown(was[i], at)
+      } else {
+        season_sown(each, at) == sown
+      }
+    }
+
+    prove every i, each in now { each.rank >= 0 or (at == 0 and growing.has(each)) }
+  }
+}
+
+proof fn is_fair_at_last(plan: Draft, requests: [Request]) {
+  require every rank, request in requests { is_dealt_with(plan, rank, request) }
+  claim every at in 0..plan.seasons.size - 1 {
+    is_fair(plan.field, requests, plan.seasons, at)
+  } by {
+    prove every rank, request in requests {
+      if plan.shuts_out(at, rank, request.crop) {
+        is_crowded_out(
+          plan.field,
+          plan.seasons[at].plantings,
+          plan.seasons[at + request.crop.life_cycle.seasons_to_flower].plantings,
+          rank,
+          request.crop,
+        )
+      }
+    } by {
+      is_crowded_out_if_shut_out(plan, at, rank, request.crop)
+    }
+  }
 }

@@ -33,6 +33,25 @@ pub spec fn is_ruled_out(
     or any other in plantings { other.rank < rank and is_in_the_way(other, crop, plot, cage) }
 }
 
+// More plantings leave no more room, and a less urgent sample has no more.
+pub proof fn more_plantings_crowd_too(
+  field: Field,
+  when_sown: [Planting],
+  in_flower: [Planting],
+  more_when_sown: [Planting],
+  more_in_flower: [Planting],
+  rank: Int,
+  later_rank: Int,
+  crop: Crop,
+) {
+  require every each in when_sown { more_when_sown.has(each) }
+  require every each in in_flower { more_in_flower.has(each) }
+  require rank <= later_rank
+  claim if is_crowded_out(field, when_sown, in_flower, rank, crop) {
+    is_crowded_out(field, more_when_sown, more_in_flower, later_rank, crop)
+  }
+}
+
 pub fn Candidate.planted_at(self, spot: Spot) -> Planting {
   Planting { rank: @rank, crop: @crop, spot }
 }
