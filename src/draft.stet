@@ -125,13 +125,13 @@ pub fn Draft.place(edit self, candidate: Candidate, end: Size) {
       or @shuts_out(at, candidate.rank, candidate.crop)
   }
 
-  // Turning away a sample that's too large for every plot would needlessly stop others moving.
   proof stays_shut_out(self, self, candidate.rank, candidate.rank + 1)
+
+  // Turning away a sample that's too large for every plot would needlessly stop others moving.
   if not @field.has_plot_of(candidate.crop.area) { return }
 
   first = @first_worth_trying.get(candidate.crop) else 0
   for at in 0..end {
-    invariant identical(@seasons, old @seasons) and keeps_fixed(old self, self)
     invariant @is_ready_for(candidate.rank)
     invariant every earlier in 0..max(at, first) {
       @shuts_out(earlier, candidate.rank, candidate.crop)
@@ -156,7 +156,8 @@ pub fn Draft.place(edit self, candidate: Candidate, end: Size) {
   proof stays_shut_out(self, self, candidate.rank, candidate.rank + 1)
 }
 
-// Only the plantings that are there now stand in the candidate's way.
+// The candidate can't be sown in this season as things stand, though a later move might change
+// that.
 spec fn Draft.has_no_spot(self, at: Int, candidate: Candidate) -> Bool {
   0 <= at < @seasons.size - 1
     and is_crowded_out(
@@ -211,6 +212,7 @@ fn Draft.turn_away(edit self, at: Size, candidate: Candidate) {
   proof stays_shut_out(old self, self, candidate.rank, candidate.rank)
 }
 
+// A season that has shut out a crop goes on doing so, for any sample that's no more urgent.
 pub proof fn stays_shut_out(before: Draft, after: Draft, rank: Int, later_rank: Int) {
   require keeps_fixed(before, after), rank <= later_rank
   claim every crop: Crop {

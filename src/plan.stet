@@ -9,7 +9,7 @@ import ./outlook {
   wants_a_spot,
 }
 import ./planting { Crop, Planting, can_grow_together }
-import ./schedule { Request, is_fair }
+import ./schedule { Request, flowers_once, is_fair }
 import ./season { is_crowded_out, more_plantings_crowd_too }
 import ./sowing { Sowing }
 
@@ -214,26 +214,16 @@ fn book(field: Field, growing: [Growing], outlooks: [Outlook], calendar: Calenda
     }
   })
 
+  // The entries say just what the seasons hold, so the seasons' rules are theirs too.
   prove every rank, entry in entries { is_in(seasons, rank, entry) }
   prove every at, layout in seasons {
     every each in layout.plantings {
       not each.is_flowering or is_booked(each, at, growing, entries)
     }
   } by {
-    if each.is_flowering and each.rank >= 0 {
-      prove each.rank < entries.size and entries[each.rank].fate is :sown(_)
-      if entries[each.rank].fate is :sown(booking) {
-        schedule.flowers_once(
-          field,
-          in_the_ground,
-          requests,
-          seasons,
-          each,
-          at,
-          booking.planting,
-          booking.flowering_season(),
-        )
-      }
+    if each.is_flowering and each.rank >= 0 and entries[each.rank].fate is :sown(booking) {
+      flowers = booking.flowering_season()
+      flowers_once(field, in_the_ground, requests, seasons, each, at, booking.planting, flowers)
     }
   }
 

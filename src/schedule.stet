@@ -82,13 +82,7 @@ pub fn schedule(
 
   var plan = Draft(field, growing, season_count)
   for rank, request in requests {
-    invariant plan.field == field and plan.seasons.size == season_count + 1
-    invariant plan.is_ready_for(rank)
-    invariant every each in growing { plan.seasons[0].plantings.has(each) }
-    invariant every at in 0..plan.seasons.size {
-      is_allowed(field, growing, requests, plan.seasons, at)
-    }
-
+    // A wait that was fair stays fair, whatever the less urgent samples are given.
     invariant every earlier in 0..rank { is_dealt_with(plan, earlier, requests[earlier]) }
 
     spec before = plan
@@ -171,29 +165,6 @@ proof fn stays_allowed(
   } by {
     prove is_allowed(before.field, growing, requests, before.seasons, at)
     prove not is_planted_before(after.seasons, sown, rank)
-    prove every end: Int {
-      every other in 0..rank {
-        if is_planted_before(after.seasons, end, other) {
-          is_planted_before(before.seasons, end, other)
-        }
-      }
-    }
-
-    was = before.seasons[at].plantings
-    now = after.seasons[at].plantings
-    prove every i, later in now {
-      every j in 0..i { later.rank < 0 or now[j].rank < later.rank }
-    }
-
-    prove every i, each in now {
-      if i < was.size {
-        season_sown(each, at) == season_sown(was[i], at)
-      } else {
-        season_sown(each, at) == sown
-      }
-    }
-
-    prove every i, each in now { each.rank >= 0 or (at == 0 and growing.has(each)) }
   }
 }
 
