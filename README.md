@@ -12,8 +12,9 @@ there are five unless you say otherwise. The exit code is 0 for a plan, even one
 1 for a mistake in a table, 2 for a wrong option or an unreadable file, and 3 if output was lost.
 
 ## What you supply
-A folder with five CSV files in UTF-8, like [example/](example). Each needs all of the columns
-below, and any others are ignored. Only the cells marked * may be blank.
+A folder with five CSV files in UTF-8, like [example/](example). It may also hold a
+growing.csv. Each needs all of the columns below, except `life_cycle`, and any others are ignored.
+Only the cells marked * may be blank.
 
 | File | Column | Meaning |
 |-|-|-|
@@ -27,15 +28,38 @@ below, and any others are ignored. Only the cells marked * may be blank.
 | | plants | How many plants a regrowing needs |
 | | survival | The percentage of seedlings that survive in the field |
 | | area_m2 | The ground that those plants take |
+| | life_cycle* | `annual` or `biennial`. A blank means annual, and so does a missing or misspelled heading |
 | samples.csv | sample, species | One lot of seed. Enter regrown seed as a new sample, and remove the old |
 | | seeds, reserve | The seeds that are left, and how many of those mustn't be touched |
 | | threshold\*, flowers_from\*, flowers_to\* | Its own values, if they differ from its species' |
 | tests.csv | sample, date, tested, germinated | A germination test, with its counts of seeds |
 | plots.csv | plot, x_m, y_m, width_m, length_m | A rectangle from (x, y) to (x + width, y + length) |
 | cages.csv | cage, area_m2 | An insect cage, and the ground that it covers |
+| growing.csv | sample, plot, cage* | A biennial that was sown in the season before the plan. A blank or `-` means no cage |
 
 A file that's cut off inside its last number, so that 86 becomes 8, can't be noticed, and is planned
 as it stands.
+
+## From one year to the next
+A biennial's row is in the table of the season that sows it, with the cage and dates of its flowering
+a year later. It's listed again under the season in which it flowers. So those that you sow in season
+1 are in this table:
+
+    Second-year plants in season 2
+    Sample  Species  Plot  Cage  Flowers
+    A       Onion    P2    C1    2028-06-17 to 2028-07-17
+    B       Onion    P1    -     2028-06-17 to 2028-07-17
+
+Its Sample, Plot and Cage columns are next year's growing.csv:
+
+    sample,plot,cage
+    A,P2,C1
+    B,P1,-
+
+Correct it if you sowed anything differently, keep those samples in samples.csv until they're
+harvested, and plan again with `--start` a year later. They're then the second-year plants in season 1.
+**Replace growing.csv every year,** or remove it if the plan has no such table. It has no dates, so
+an old one can't be noticed.
 
 ## How it decides
 - **Tests.** A sample's latest test, and all its tests from at most 90 days before that, count as one
@@ -51,10 +75,14 @@ as it stands.
 - **Order.** The sample that's due first is the most urgent, and goes in the first season that has a
   spot for it. One that can wait for the season after the plan isn't due, and isn't sown even if there
   are spare plots. Planning more seasons, with `--seasons`, brings such samples in.
+- **Biennials.** A biennial holds one plot in the season that sows it and in the next, which may be the
+  one after the plan. It only flowers in the second, and only then needs its distance or a cage. It
+  waits rather than take what a more urgent sample gets in either season. One that's already growing
+  stays just where it is, and is more urgent than every other sample.
 - **Spot.** A plot or a cage holds one sample in a season. A sample gets the smallest safe plot, and a
-  cage only if no plot is safe in the open. Failing that, one other planting may be moved to make
-  room, but not one that's more urgent than a sample which the season has already turned away. So a
-  cleverer layout may hold more.
+  cage only if no plot is safe in the open. Failing that, one annual may be moved to make room for
+  another, but not one that's more urgent than a sample which the season has already turned away. So
+  a cleverer layout may hold more.
 - **Cage.** A cage only stands on a plot whose area is at least its own, whatever their shapes, so one
   that fits no plot is never used. A caged planting, even one that's moved, gets the smallest free
   cage that covers it, and the smallest safe plot that holds that cage.
@@ -65,12 +93,14 @@ as it stands.
 ## What's proved
 These hold for every plan that's made from the tables as they were read. They take the germination
 estimate and a plot's area as given, and stop at the plan, before it's printed. They don't say that a
-run finishes.
+run finishes. Isolation and Ground also cover the season after the plan, and what's already growing.
+That the rows of growing.csv keep those rules among themselves is checked on every run.
 - **Isolation.** Two samples that can cross, and are in flower on the same day of a season, are at
   least the longer of their isolation distances apart, unless both are insect-pollinated and one is
-  caged. No two seasons share a date.
+  caged. That's whenever each was sown. No two seasons share a date.
 - **Ground.** No plot or cage is booked twice in a season, or is too small for its planting. No
-  cage has a larger area than its plot, and no two plots overlap.
+  cage has a larger area than its plot, and no two plots overlap. A biennial has its plot to itself in
+  both of its seasons.
 - **Seeds.** No sample is sown twice, and no sowing takes any of its reserve. A sowing is the fewest
   seeds that are expected to give the needed plants, at the estimate for the season in which it's
   sown, or else it's all the spare seed and is marked short. Its count of expected plants is right,
@@ -84,13 +114,15 @@ run finishes.
   name.
 - **Waiting.** A sample that can't wait for the season after the plan is considered for every season,
   until it's sown or its spare seed wouldn't give one plant. It only waits if every spot is too small,
-  has a cage that's too large for its plot, or is blocked by a more urgent sample, which has the plot
-  or the cage, or could cross with it there.
+  has a cage that's too large for its plot, or is blocked by a more urgent sample. That one has the
+  plot in a season when it would be needed, or has the cage or could cross with it there in the season
+  of its flowering.
   That's with the more urgent samples where the plan puts them. Another arrangement of them might have
   had room, and a less urgent sample may be given a plot that it would have used.
-- **Nothing is overlooked.** Every sample is in the plan. It's called untested exactly when it has no
-  test, not due exactly when it can wait for the season after the plan, and late exactly when it's
-  due and isn't sown before its due date. The reason that's given for leaving it unsown is true.
+- **Nothing is overlooked.** Every sample is in the plan. One that isn't growing is called untested
+  exactly when it has no test, not due exactly when it can wait for the season after the plan, and
+  late exactly when it's due and isn't sown before its due date. The reason that's given for leaving
+  it unsown is true.
 
 One more result is proved only on the condition that a sample's estimate never rises with time. The
 due date is then the first day below the threshold, and a tested sample is called late exactly when
@@ -102,18 +134,21 @@ that's the day that the season after the plan starts.
   rises. It hasn't been compared with a real bank's data.
 - That the order of the rows in tests.csv makes no difference to the rest of the plan.
 - Reading the tables, including that no name is listed twice, and working out a plot's area.
-- Choosing the smallest plot and cage, sparing the cages, and moving a planting to make room.
+- Setting the samples in growing.csv apart, so that they aren't sown again or listed with the others,
+  and that a growing.csv without mistakes is accepted.
+- Choosing the smallest plot and cage, sparing the cages, and moving an annual to make room.
   Schedules are also compared with a plain model.
-- The printed report, and the exit codes.
+- The printed report, the limit of the year 9999 for biennials, and the exit codes.
 
 test/small_banks.py runs the built program on 1,000 small banks, and test/national.py on one with
-100,000 samples. Both check the printed plan against rules 1 to 6 in NOTES.md, and its figures, dates
-and lists against a second version of the aging model, in test/model.py.
+100,000 samples. Each bank is planned as all annuals, then with biennials, and then a year later with
+those growing. Both scripts check the printed plan against rules 1 to 6 in NOTES.md, and its figures,
+dates and lists against a second version of the aging model, in test/model.py.
 
 Arithmetic and indexes that the compiler can't prove safe are checked at run time. So are an
 estimate's range and the flowering dates. A failure there stops the run before any plan is printed.
 
 The bank with 100,000 samples takes about a second. One with 500,000 samples and 2,000 plots takes
-about 10 seconds and 700 MB. Banks with few species are the hardest to fit in, and test/few_species.py
-times a dozen of them. With 30,000 samples, most take under 10 seconds. The slowest that were found
+about 10 seconds and 750 MB. Banks with few species are the hardest to fit in, and test/few_species.py
+times 13 of them. With 30,000 samples, most take under 10 seconds. The slowest that were found
 took 15 seconds on 2,000 plots, and 40 on 5,000.
