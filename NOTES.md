@@ -1,15 +1,18 @@
 # Notes
 
 ## Open questions about the spec
-1. Should a biennial in the plan's last season leave room for a more urgent sample that the plan
-   couldn't sow? For now it doesn't, since that sample gets no spot in this plan, and so blocks
-   nothing. But the biennial may then hold the plot that it needs in the season after. Planning one
-   more season shows this, so it's safest not to sow from a plan of one season.
+1. What should be retested of a sample that can't spare 100 seeds? The standard test would sow some of
+   its reserve, against rule 2. For now it's listed with just the seeds that are left above its reserve
+   after the plan's own sowing of it, which may be 0. So a short planting is never retested. Should a
+   retest come before the sowing, or be allowed some of the reserve?
+2. Should a retest leave enough seed for a sample that this plan doesn't sow? For now it only leaves
+   the reserve, so it can take seed that a later regrowing needs. The next plan shows that, once the
+   seeds are taken off in samples.csv.
 
 ## Rules that must always hold
 1. Samples that can cross never flower together within their isolation distance, unless caged,
    whenever each was sown.
-2. My reserve is never sown.
+2. My reserve is never sown, whether in the field, in trays for a retest, or by the two together.
 3. Enough seed is sown to allow for poor germination, or I'm told that the planting is short.
 4. A sample is never postponed in favor of a less urgent one that needs the same plot, cage or
    distance. It only waits if each plot and cage that it could really use is blocked by a more urgent
@@ -22,12 +25,16 @@
 6. No sample is overlooked: each is sown in time, is already growing, isn't due yet, or is listed as
    too late or untested.
 7. The order of the rows in tests.csv never changes the plan.
+8. With `--retest-after`, every sample whose latest test is too old is listed once for a retest, unless
+   it's already growing, and no other is.
+9. Everything above the table of retests is just what's printed without `--retest-after`.
 
 ## Other rules
 - An annual is sown, flowers and is harvested in one season. A biennial holds one plot for two, and
   only flowers, or holds a cage, in the second. Crops that stay in the ground for longer, and second
   sowings in one year, aren't planned.
 - A biennial's seeds and lateness go by the season that sows it.
+- A biennial in the plan's last season needn't leave room for a sample that the plan couldn't sow.
 - If any species is biennial, even one with no samples, the season after the plan counts toward the
   limit of the year 9999.
 - Of samples that are due on the same day, or are all overdue, the one with the lowest germination
@@ -57,6 +64,10 @@
   cage that doesn't fit, and two rows that aren't kept apart. A wind-pollinated sample may be in a
   cage there. It holds the cage, but isn't kept apart by it.
 - A growing.csv that's there but can't be read, even a link to nothing, is an unreadable file.
+- A test is too old if it's dated before the same day `--retest-after` years before `--start`. In a
+  year with no 29 February, that day is the 28th. If it's before the year 0, no test is too old.
+- A retest takes 100 seeds, or all that's left above the reserve after the plan's sowing of that
+  sample, in whichever season, if that's fewer. A sample with none left is still listed, with 0.
 - "Germ." is the estimate for that season's first day in a season's table, and for the plan's first
   day elsewhere.
 - Names match whatever their case, their invisible characters, and the kind and number of spaces
