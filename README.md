@@ -41,6 +41,10 @@ A file that's cut off inside its last number, so that 86 becomes 8, can't be not
 as it stands.
 
 ## From one year to the next
+**Plan at least two seasons when there are biennials.** One that's sown in the plan's last season
+leaves no room for a sample that the plan couldn't sow, even a more urgent one. So in a plan of one
+season, it may take the plot that such a sample needs the year after.
+
 A biennial's row is in the table of the season that sows it, with the cage and dates of its flowering
 a year later. It's listed again under the season in which it flowers. So those that you sow in season
 1 are in this table:
