@@ -1,4 +1,4 @@
-// regrow FOLDER --start DATE [--seasons N]
+// regrow FOLDER --start DATE [--seasons N] [--retest-after YEARS]
 //
 // Reads a seed bank's tables from a folder, and prints a plan for regrowing its samples.
 import cli
@@ -9,18 +9,23 @@ import ./calendar { Calendar, SeasonCount }
 import ./load { Tables }
 import ./plan
 import ./report
+import ./retest { RetestYears }
 import ./tables { BadInput, Table }
 
 // Plans which seed samples to regrow in each of the coming seasons.
 data Options {
   // holds species.csv, samples.csv, tests.csv, plots.csv, cages.csv and any growing.csv
   folder: cli.File,
-  start: Date,               // the first season's first day, such as 2027-03-15
-  seasons: SeasonCount = 5,  // how many yearly seasons to plan
+  start: Date,                 // the first season's first day, such as 2027-03-15
+  seasons: SeasonCount = 5,    // how many yearly seasons to plan
+  retest_after: RetestYears?,  // also list the samples whose latest test is older than this
 }
 
 Options is cli.Cli {
-  folder as "FOLDER", start as "--start DATE", seasons as "--seasons N"
+  folder as "FOLDER",
+  start as "--start DATE",
+  seasons as "--seasons N",
+  retest_after as "--retest-after YEARS"
 }
 
 fn read_tables(folder: Path) -> Tables {
@@ -63,7 +68,7 @@ fn main() -> u8 {
     return report_too_many_seasons()
   }
 
-  output = report.as_text(plan.make_plan(bank, calendar))
+  output = report.as_text(plan.make_plan(bank, calendar), options.retest_after)
   io.with_stdout(add => add(output)) catch e {
     return io.report(3, "regrow: the output is incomplete: {e}")
   }

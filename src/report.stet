@@ -6,6 +6,7 @@ import ./field { no_cage }
 import ./outlook { Cause, Outlook }
 import ./plan { Booking, Entry, Obstacle, Plan }
 import ./planting { Planting }
+import ./retest { RetestYears, retests }
 import ./sowing { Germination }
 
 table describe_cause(cause: Cause) -> Str {
@@ -20,7 +21,7 @@ table describe_obstacle(obstacle: Obstacle) -> Str {
   :no_room       => "more urgent samples take the room"
 }
 
-pub fn as_text(plan: Plan) -> Text {
+pub fn as_text(plan: Plan, retest_after: RetestYears? = none) -> Text {
   var sections: List<Text> = [summary(plan)]
   for season, rows in second_year_rows(plan) {
     if season < plan.calendar.season_count() { sections.push(season_section(plan, season)) }
@@ -30,6 +31,7 @@ pub fn as_text(plan: Plan) -> Text {
   sections.push(late_section(plan))
   if plan.entries.any(entry => entry.fate is :not_due) { sections.push(not_due_section(plan)) }
   if not plan.untested.is_empty() { sections.push(untested_section(plan)) }
+  if retest_after is some(years) { sections.push(retest_section(plan, years)) }
   sections.join("\n")
 }
 
@@ -156,6 +158,20 @@ fn untested_section(plan: Plan) -> Text {
     .sorted_by(sample => sample.name[..])
     .map(sample => copy [sample.name, sample.species][..])
   section("Untested, and so not planned", ["Sample", "Species"], [], rows)
+}
+
+fn retest_section(plan: Plan, years: RetestYears) -> Text {
+  rows = retests(plan, years).map(each => {
+    sample = plan.entries[each.rank].outlook.sample
+    copy [sample.name, sample.species, "{each.last_test}", "{each.seeds}"][..]
+  })
+
+  section(
+    "Retest before season 1",
+    ["Sample", "Species", "Last test", "Seeds"],
+    [:left, :left, :left, :right],
+    rows,
+  )
 }
 
 const outlook_header: List<Text> = ["Sample", "Species", "Germ.", "Due", "Limited by"]
