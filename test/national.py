@@ -63,8 +63,8 @@ tables = dict(
 )
 
 
-def checked_plan(year):
-    plan = printed_plan.run(tables, date(year, 3, 15), SEASONS)
+def checked_plan(year, retest_after=None):
+    plan = printed_plan.run(tables, date(year, 3, 15), SEASONS, retest_after=retest_after)
     print(f"{plan.seconds:.1f} s for {plan.summary}")
     assert all(plan.seasons), "a season is empty"
     plan.check()
@@ -75,4 +75,5 @@ checked_plan(2027)
 for species in tables["species"][1::3]:
     species["life_cycle"] = "biennial"
 tables["growing"] = checked_plan(2027).next_growing()
-assert checked_plan(2028).growing
+plan = checked_plan(2028, retest_after=3)  # Every test is older than that.
+assert plan.growing and len(plan.retests) == SAMPLES - len(plan.growing)

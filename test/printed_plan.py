@@ -28,8 +28,11 @@ COLUMNS = dict(
 Planting = namedtuple("Planting", "sample plot cage")
 
 
-def run(tables, start, seasons, max_seconds=None):
-    """Saves each table's rows in the folder "bank", and returns the Plan that's printed for it."""
+def run(tables, start, seasons, max_seconds=None, retest_after=None):
+    """Saves each table's rows in the folder "bank", and returns the Plan that's printed for it.
+
+    With `retest_after`, it runs the program again with that option, and adds the retests.
+    """
     shutil.rmtree("bank", ignore_errors=True)
     os.makedirs("bank")
     for name, rows in tables.items():
@@ -44,7 +47,15 @@ def run(tables, start, seasons, max_seconds=None):
     seconds = time.monotonic() - began
     (summary,), *sections = [section.splitlines() for section in output.split("\n\n")]
     rows = {lines[0]: [re.split("  +", line) for line in lines[2:]] for lines in sections}
-    return Plan(tables, start, seasons, summary, rows, seconds)
+    plan = Plan(tables, start, seasons, summary, rows, seconds)
+    if retest_after:
+        command += ["--retest-after", str(retest_after)]
+        longer = subprocess.check_output(command, text=True, timeout=max_seconds)
+        above, table = longer.split("\nRetest before season 1\n")
+        assert above == output, "--retest-after changes the plan"  # Rule 9
+        plan.retests = [re.split("  +", line) for line in table.splitlines()[1:]]
+        plan.oldest_allowed = anniversary(start, -retest_after).toordinal()
+    return plan
 
 
 def anniversary(start, years):
@@ -119,6 +130,7 @@ class Ground:
 class Plan:
     def __init__(self, tables, start, seasons, summary, sections, seconds):
         self.summary, self.sections, self.seconds = summary, sections, seconds
+        self.retests = self.oldest_allowed = None
         self.plots = {row["plot"]: row for row in tables["plots"]}
         self.cages = {row["cage"]: row for row in tables["cages"]}
         self.days = [anniversary(start, n).toordinal() for n in range(seasons + 1)]
@@ -167,6 +179,8 @@ class Plan:
         for season in range(len(self.seasons)):
             self.check_waiting(season)
         self.check_lists()
+        if self.retests is not None:
+            self.check_retests()
 
     def check_layout(self, plantings, first_years):
         """Rules 1 and 5."""
@@ -246,6 +260,20 @@ class Plan:
             f" time, {len(late):,} too late, {len(not_due):,} not due, {len(untested):,} untested"
             + f", {len(self.growing):,} growing" * bool(self.growing)
         ), self.summary
+
+    def check_retests(self):
+        """Rules 2 and 8."""
+        too_old = [sample for sample in self.ranked if sample.tested_on < self.oldest_allowed]
+        expected = [[s.sample, s.species, str(date.fromordinal(s.tested_on))] for s in too_old]
+        assert_same([row[:-1] for row in self.retests], expected)
+
+        sown = {row[0]: int(row[5]) for title in self.titles for row in self.sections[title]}
+        for sample, row in zip(too_old, self.retests):
+            seeds = int(row[-1])
+            left = sample.seeds - sown.get(sample.sample, 0) - seeds
+            assert 0 <= seeds <= 100, row
+            assert seeds == 0 or left >= sample.reserve, f"takes the reserve: {row}"
+            assert seeds == 100 or left <= sample.reserve, f"tests too little: {row}"
 
     def second_years(self, season):
         return sorted(

@@ -15,6 +15,7 @@ import printed_plan
 
 COUNT = int(sys.argv[1]) if sys.argv[1:] else 1000
 STARTS = [date(2027, 3, 15), date(2027, 12, 31), date(2028, 2, 29), date(9990, 1, 1)]
+RETEST_YEARS = [1, 1, 2, 4, 10, 100]
 
 
 def flowering(rng):
@@ -74,16 +75,17 @@ def make_bank(rng, start):
     )
 
 
-def make_plans(rng, start):
+def make_plans(rng, start, retest_after):
     bank, seasons = make_bank(rng, start), rng.randint(1, 5)
-    annuals = printed_plan.run(bank, start, seasons)
+    annuals = printed_plan.run(bank, start, seasons, retest_after=retest_after)
 
     for species in bank["species"]:
         species["life_cycle"] = rng.choice(["", "annual", "biennial", "biennial"])
-    mixed = printed_plan.run(bank, start, seasons)
+    mixed = printed_plan.run(bank, start, seasons, retest_after=retest_after)
 
     bank["growing"] = mixed.next_growing()
-    return [annuals, mixed, printed_plan.run(bank, printed_plan.anniversary(start, 1), seasons)]
+    next_start = printed_plan.anniversary(start, 1)
+    return [annuals, mixed, printed_plan.run(bank, next_start, seasons, retest_after=retest_after)]
 
 
 # Some plan has to print each of these, or the banks have become too easy.
@@ -96,12 +98,12 @@ unseen = {
     "not sown: no plot is large enough",
     "not sown: more urgent samples take the room",
 }
-waited_and_in_time = caged_and_growing = 0
+waited_and_in_time = caged_and_growing = sown_with_small_retest = 0
 for seed in range(COUNT):
     rng = random.Random(seed)
     start = rng.choice(STARTS)
     try:
-        plans = make_plans(rng, start)
+        plans = make_plans(rng, start, RETEST_YEARS[seed % len(RETEST_YEARS)])
         for plan in plans:
             plan.check()
     except Exception:
@@ -112,6 +114,8 @@ for seed in range(COUNT):
         sown = plan.sown_in.items()
         waited_and_in_time += sum(n > 0 and each.due > plan.days[n] for each, n in sown)
         caged_and_growing += sum(bool(each.cage) for each in plan.growing)
+        small = [plan.samples[row[0]] for row in plan.retests if 0 < int(row[-1]) < 100]
+        sown_with_small_retest += sum(each in plan.sown_in for each in small)
 
-assert not unseen and waited_and_in_time and caged_and_growing, unseen
+assert not unseen and waited_and_in_time and caged_and_growing and sown_with_small_retest, unseen
 print(f"{COUNT} banks keep the rules. {waited_and_in_time} samples waited and were still in time.")
