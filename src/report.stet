@@ -205,3 +205,12 @@ fn due(outlook: Outlook, calendar: Calendar) -> Text {
   date = calendar.start().plus_days(outlook.days_left) else return "after 9999"
   "{date}"
 }
+
+// Everything above the table of retests is just what's printed without it.
+pub proof fn retests_leave_the_plan_alone(plan: Plan, years: RetestYears) {
+  claim if as_text(plan, years) returns longer
+      and as_text(plan) returns plain
+      and retest_section(plan, years) returns added {
+    longer == plain + "\n" + added
+  }
+}

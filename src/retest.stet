@@ -1,6 +1,8 @@
 // Which of a plan's samples need a fresh germination test, and how many seeds the lab may use.
 import time { Date }
-import ./plan { Entry, Plan }
+import ./bank { Bank, Sample, can_all_flower }
+import ./calendar { Calendar }
+import ./plan { Entry, Plan, make_plan }
 import ./sowing { SeedCount }
 
 pub type RetestYears = Int where 1 <= it <= 100
@@ -10,13 +12,58 @@ pub data Retest { rank: Size, last_test: Date, seeds: SeedCount }
 
 const standard_test_seeds = 100
 
+// The date is before the same day this many years before `start`, where February 29 becomes
+// February 28 in a year that lacks it.
+spec fn is_too_old(date: Date, start: Date, years: Int) -> Bool {
+  if date.year != start.year - years { return date.year < start.year - years }
+  if date.month != start.month { return date.month < start.month }
+  date.day < min(start.day, time.month_length(date.year, date.month))
+}
+
+spec fn needs_a_retest(sample: Sample, start: Date, years: Int) -> Bool {
+  sample.tests.size > 0 and every each in sample.tests { is_too_old(each.date, start, years) }
+}
+
+// The retest has the date of the sample's latest test. It takes 100 seeds, unless fewer are left
+// above the reserve after the plan's sowing, and then it takes all of those.
+spec fn is_right_retest(retest: Retest, entry: Entry) -> Bool {
+  sample = entry.outlook.sample
+  left = sample.stock.seeds - if entry.fate is :sown(booking) { booking.sowing.seeds } else { 0 }
+  (any each in sample.tests { each.date == retest.last_test })
+    and (every each in sample.tests { each.date <= retest.last_test })
+    and retest.seeds == (left - sample.stock.reserve).clamp(0, 100)
+}
+
 // Returns a retest for each sample whose latest test is more than `years` old, most urgent first.
 pub fn retests(plan: Plan, years: RetestYears) -> List<Retest> {
+  claim every each in result {
+    each.rank < plan.entries.size and is_right_retest(each, plan.entries[each.rank])
+  }
+
+  claim every rank, entry in plan.entries {
+    (any each in result { each.rank == rank })
+      == needs_a_retest(entry.outlook.sample, plan.calendar.start(), years)
+  }
+
+  // They're in the plan's order, and none is listed twice.
+  claim every i, each in result {
+    every j in 0..i { result[j].rank < each.rank }
+  }
+
   var listed = List<Retest>()
 
   // No test can be dated before the year 0.
   oldest_allowed = plan.calendar.start().plus_months(-12 * years) else return listed
   for rank, entry in plan.entries {
+    invariant every each in listed {
+      each.rank < rank and is_right_retest(each, plan.entries[each.rank])
+    }
+
+    invariant every done in 0..rank {
+      (any each in listed { each.rank == done })
+        == needs_a_retest(plan.entries[done].outlook.sample, plan.calendar.start(), years)
+    }
+
     last_test = entry.outlook.sample.tests.map(each => each.date).max()
       else panic("an untested sample has no entry")
     if last_test < oldest_allowed {
@@ -31,4 +78,29 @@ pub fn retests(plan: Plan, years: RetestYears) -> List<Retest> {
 fn seeds_to_test(entry: Entry) -> SeedCount {
   sown = if entry.fate is :sown(booking) { booking.sowing.seeds } else { 0 }
   min(standard_test_seeds, entry.outlook.sample.stock.spare() - sown)
+}
+
+// The harm that a retest mustn't do. Once the lab and the field have both sown what they're told
+// to, a sample still has its whole reserve, or all the seed that it had if that was less.
+pub proof fn reserve_is_never_sown(bank: Bank, calendar: Calendar, years: RetestYears) {
+  require can_all_flower(bank.field.plots, bank.field.cages, bank.growing)
+  claim if make_plan(bank, calendar) returns plan and retests(plan, years) returns listed {
+    every each in listed {
+      entry = plan.entries[each.rank]
+      stock = entry.outlook.sample.stock
+      in_the_field = if entry.fate is :sown(booking) { booking.sowing.seeds } else { 0 }
+      stock.seeds - in_the_field - each.seeds >= min(stock.reserve, stock.seeds)
+    }
+  }
+}
+
+// None of the bank's samples is planned by an old test without the lab being told.
+pub proof fn no_old_test_is_missed(bank: Bank, calendar: Calendar, years: RetestYears) {
+  require can_all_flower(bank.field.plots, bank.field.cages, bank.growing)
+  claim if make_plan(bank, calendar) returns plan and retests(plan, years) returns listed {
+    every sample in bank.samples {
+      needs_a_retest(sample, calendar.start(), years)
+        == any each in listed { identical(plan.entries[each.rank].outlook.sample, sample) }
+    }
+  }
 }
