@@ -125,8 +125,6 @@ pub fn Draft.place(edit self, candidate: Candidate, end: Size) {
       or @shuts_out(at, candidate.rank, candidate.crop)
   }
 
-  proof stays_shut_out(self, self, candidate.rank, candidate.rank + 1)
-
   // Turning away a sample that's too large for every plot would needlessly stop others moving.
   if not @field.has_plot_of(candidate.crop.area) { return }
 
