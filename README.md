@@ -65,6 +65,25 @@ harvested, and plan again with `--start` a year later. They're then the second-y
 **Replace growing.csv every year,** or remove it if the plan has no such table. It has no dates, so
 an old one can't be noticed.
 
+## Retesting old samples
+Add `--retest-after YEARS`, with a whole number from 1 to 100, and the same plan ends with one more
+table, for the lab. With `--retest-after 2`, the example above ends with:
+
+    Retest before season 1
+    Sample  Species  Last test   Seeds
+    ON-2    Onion    2024-11-05      0
+    BN-2    Bean     2023-05-02      0
+    ON-1    Onion    2025-02-10    100
+    BN-1    Bean     2023-05-02    100
+
+It lists each sample whose latest test is dated before the same day that many years before `--start`,
+with the most urgent first. Samples that are untested or already growing aren't listed.
+
+Seeds is how many to sow in trays. **That's the standard 100, unless it would take some of the
+reserve.** It's then just what's left above the reserve after the plan's own sowing of that sample. So
+0 means that the test is too old, but there's no seed to spare for another. Afterward, add the results
+to tests.csv, take the seeds that were used off samples.csv, and plan again.
+
 ## How it decides
 - **Tests.** A sample's latest test, and all its tests from at most 90 days before that, count as one
   test, with their counts added, on the latest date. The same is then done with the tests that are
@@ -127,6 +146,11 @@ That the rows of growing.csv keep those rules among themselves is checked on eve
   exactly when it has no test, not due exactly when it can wait for the season after the plan, and
   late exactly when it's due and isn't sown before its due date. The reason that's given for leaving
   it unsown is true.
+- **Retests.** A sample that isn't growing is listed exactly when its latest test is too old, with that
+  test's date. They're in the plan's order, and none of the plan's samples is listed twice. A retest
+  takes 100 seeds, or all that's left to spare if that's fewer, and together with the plan's sowing it
+  takes none of the reserve. This one also reaches the plan's text: the table is added at the end, and
+  changes nothing above it.
 
 One more result is proved only on the condition that a sample's estimate never rises with time. The
 due date is then the first day below the threshold, and a tested sample is called late exactly when
@@ -142,15 +166,18 @@ that's the day that the season after the plan starts.
   and that a growing.csv without mistakes is accepted.
 - Choosing the smallest plot and cage, sparing the cages, and moving an annual to make room.
   Schedules are also compared with a plain model.
-- The printed report, the limit of the year 9999 for biennials, and the exit codes.
+- The printed report, including the rows of retests, reading the options, the limit of the year 9999
+  for biennials, and the exit codes.
 
 test/small_banks.py runs the built program on 1,000 small banks, and test/national.py on one with
 100,000 samples. Each bank is planned as all annuals, then with biennials, and then a year later with
 those growing. Both scripts check the printed plan against rules 1 to 6 in NOTES.md, and its figures,
-dates and lists against a second version of the aging model, in test/model.py.
+dates and lists against a second version of the aging model, in test/model.py. Each small bank's plans,
+and the large one's last, are made again with `--retest-after`, and checked against rules 8 and 9 too.
 
 Arithmetic and indexes that the compiler can't prove safe are checked at run time. So are an
-estimate's range and the flowering dates. A failure there stops the run before any plan is printed.
+estimate's range, the flowering dates and a retest's count of seeds. A failure there stops the run
+before any plan is printed.
 
 The bank with 100,000 samples takes about a second. One with 500,000 samples and 2,000 plots takes
 about 10 seconds and 750 MB. Banks with few species are the hardest to fit in, and test/few_species.py
