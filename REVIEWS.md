@@ -50,3 +50,56 @@ settled them all: 3, 7 and the distance in 8 are changed, and the rest stay.
    sample that it was meant to keep out. Should a cage have to fit its plot?
 8. **Some slips in the tables look like data.** An `isolation_m` of `1.500` is 1.5 m, and not 1,500.
    A tests.csv that's cut off inside its last number, so that 86 becomes 8, is planned as it stands.
+
+## 2027-01-09: second review, after biennials and retests
+I read the spec, the code and its claims, and ran the built program on about 130 odd tables and
+options: line endings, headings, quotes, numbers, dates, links, growing.csv and the edges of
+`--retest-after`. I also cut the example's files at every byte, and timed 499 banks of up to 100,000
+samples and 5,000 plots. I followed 1,500 new small banks through four years of growing.csv with the
+checks in test/printed_plan.py, and taking away the least urgent samples never changed another's
+season. No guard failed.
+
+### Bugs
+1. **A `life_cycle` heading with an invisible character makes every biennial an annual, without
+   warning.** In species.csv, put a no-break space (U+00A0) or U+200E after `life_cycle`, as pasting
+   can leave. Take an overdue biennial onion, a less urgent overdue bean, one plot, and
+   `--start 2027-03-15 --seasons 2`. The onion should hold the plot for both seasons, as it does with
+   a plain space there, or else the heading should be refused, as `area_m2` is with a no-break space.
+   README.md only excuses a heading that's missing or misspelled, and this one reads correctly. The
+   plan had the onion flower in 2027, and sowed the bean on its plot in 2028, against rule 5 in
+   NOTES.md. The exit code was 0.
+2. **One species on plots of mixed sizes takes minutes.** Plan this bank with `--start 2027-03-15`:
+   - The species is `Rye,,wind,5,80,110,85,30,100,80,10,annual`, and there are no cages.
+   - For N from 0 to 9,999, there's a sample `sN,Rye,5000,500,,,` and a test `sN,2024-06-01,100,80`.
+   - For N from 0 to 4,999, the plot `pN` is at x = `N % 50 * 5` and y = `N // 50 * 11`. It's 4 m wide
+     and `[3, 5, 10][N * N % 101 % 3]` long, in Python's terms.
+
+   It should take seconds. It took 3 s with every plot 5 m long, and README.md's slowest case is 40 s,
+   for three times as many samples on as many plots. It took 7 min 42 s, and 30 s on just the first
+   2,000 plots. With those lengths drawn at random it took 149 s, and 3 of the 499 timed banks were
+   stopped at 150 s.
+
+### For the owner to decide
+The first two add to the open questions in NOTES.md. The beans here need 60 plants at 90% survival,
+and have a sigma of 25, a threshold of 85 and a reserve of 500. The plans start on 2027-03-15.
+1. **A retest of a few seeds can write off a sound sample.** A bean with 581 seeds, and 90 of 100 in
+   2020, is at 83.9%. It's given a full sowing of 80 seeds, and a retest of 1. Enter the result and
+   plan again, as README.md says. If that seed germinated, the sample is at 49.8%, and its planting is
+   short. If it didn't, the sample is dead, and isn't sown or listed for a retest. Should there be a
+   smallest useful retest, below which Seeds is 0?
+2. **A retest can take all the seed that could regrow a healthy sample.** A bean with 600 seeds, and 98
+   of 100 in 2020, isn't due until 2045. Its retest is the usual 100, with no warning. After a result
+   of 96 it's too late, with "no seed above the reserve", and can never be sown. Should a retest leave
+   enough for a full stand?
+3. **A slip in a name can hide the biennials.** The heading `life cycle` or `lifecycle` gives the same
+   plan as in bug 1. A file named `Growing.csv`, where case matters, is ignored, and a bean was sown
+   over the onion that it listed. Should near misses be refused?
+4. **A biennial can be late where an annual would be in time.** Two onions need 100 m, and there are
+   beds at 60, 0 and 120 m, listed in that order. As annuals, both are sown in time on the outer beds.
+   As biennials, the first keeps the middle one, and the second is a year late. Should a biennial
+   that isn't yet sown be moved too?
+5. **Whole rows can go missing unnoticed.** README.md only warns of a cut inside the last number. A
+   tests.csv that lost its last row, 70 of 100 in 2026, took a bean from overdue to due in 2045. And a
+   ditto mark (`"`) in a notes column on two rows is read as one quoted cell, which hides the second
+   row and any between. In growing.csv, that had a growing onion sown again. Should the plan say how
+   many rows it read from each file?
