@@ -114,20 +114,22 @@ to tests.csv, take the seeds that were used off samples.csv, and plan again.
   sown, and the planting is marked short.
 
 ## What's proved
-These hold for every plan that's made from the tables as they were read. They take the germination
-estimate and a plot's area as given, and stop at the plan, before it's printed. They don't say that a
-run finishes. Isolation and Ground also cover the season after the plan, and what's already growing.
-That the rows of growing.csv keep those rules among themselves is checked on every run.
-- **Isolation.** Two samples that can cross, and are in flower on the same day of a season, are at
-  least the longer of their isolation distances apart, unless both are insect-pollinated and one is
-  caged. That's whenever each was sown. No two seasons share a date.
+These rules hold for every plan, but they don't say that a run finishes. They take three things on
+trust, which are only tested: that the tables were read as you meant them, that the germination
+estimate is right, and that the plan is printed as it was made. So they can't catch a biennial that
+was read as an annual.
+
+Isolation and Ground also cover the season after the plan, and what's already growing. The rows of
+growing.csv are checked against those two rules on every run.
+- **Isolation.** Two samples that can cross, and are in flower on the same day, are at least the longer
+  of their isolation distances apart, unless both are insect-pollinated and one is caged. That holds
+  even if they were sown in different seasons. No two seasons share a date.
 - **Ground.** No plot or cage is booked twice in a season, or is too small for its planting. No
-  cage has a larger area than its plot, and no two plots overlap. A biennial has its plot to itself in
-  both of its seasons.
+  cage has a larger area than its plot, and plots that overlap are refused. A biennial has its plot to
+  itself in both of its seasons.
 - **Seeds.** No sample is sown twice, and no sowing takes any of its reserve. A sowing is the fewest
-  seeds that are expected to give the needed plants, at the estimate for the season in which it's
-  sown, or else it's all the spare seed and is marked short. Its count of expected plants is right,
-  and is at least one.
+  seeds that are expected to give the needed plants in the season when it's sown, or else it's all the
+  spare seed and is marked short. Its count of expected plants is right, and is at least one.
 - **Tests.** Every row of a sample's tests counts toward exactly one combined test, which has all the
   seeds from the 90 days up to its date. The order of the rows makes no difference to the estimate.
 - **Due dates.** On its due date a sample is below its threshold, or has too little spare seed for the
@@ -135,27 +137,28 @@ That the rows of growing.csv keep those rules among themselves is checked on eve
   before.
 - **Order.** Samples are ranked by due date, then by germination on the plan's first day, and then by
   name.
-- **Waiting.** A sample that can't wait for the season after the plan is considered for every season,
-  until it's sown or its spare seed wouldn't give one plant. It only waits if every spot is too small,
-  has a cage that's too large for its plot, or is blocked by a more urgent sample. That one has the
-  plot in a season when it would be needed, or has the cage or could cross with it there in the season
-  of its flowering.
-  That's with the more urgent samples where the plan puts them. Another arrangement of them might have
-  had room, and a less urgent sample may be given a plot that it would have used.
-- **Nothing is overlooked.** Every sample is in the plan. One that isn't growing is called untested
-  exactly when it has no test, not due exactly when it can wait for the season after the plan, and
-  late exactly when it's due and isn't sown before its due date. The reason that's given for leaving
-  it unsown is true.
-- **Retests.** A sample that isn't growing is listed exactly when its latest test is too old, with that
-  test's date. They're in the plan's order, and none of the plan's samples is listed twice. A retest
-  takes 100 seeds, or all that's left to spare if that's fewer, and together with the plan's sowing it
-  takes none of the reserve. This one also reaches the plan's text: the table is added at the end, and
-  changes nothing above it.
+- **Waiting.** A sample that's due is tried in each of the plan's seasons, until it's sown or its spare
+  seed wouldn't give one plant. It only waits if more urgent samples block every plot and cage that
+  would fit it, by using them when it would need them, or by flowering close enough to cross with it.
+  That goes by where the plan puts the more urgent samples. Another layout might have had room, on a
+  plot that a less urgent sample now gets.
+- **Nothing is overlooked.** Every sample is in the plan. One that isn't growing is called:
+  - untested exactly when it has no test
+  - not due exactly when it can wait for the season after the plan
+  - late exactly when it's due, and isn't sown before its due date.
 
-One more result is proved only on the condition that a sample's estimate never rises with time. The
-due date is then the first day below the threshold, and a tested sample is called late exactly when
-it's below its threshold, or too low on seed, on the day that it's sown. For one that isn't sown,
-that's the day that the season after the plan starts.
+  The reason that's given for leaving a sample unsown is true.
+- **Retests.** A sample that isn't growing is listed exactly when its latest test is too old. It's
+  listed once, in order of urgency, with that test's date. A retest takes 100 seeds, or fewer if that's
+  all that's left above the reserve after the plan's sowing. So it takes none of the reserve, but **it
+  may leave too little to regrow a sample that this plan doesn't sow.** The table changes nothing
+  that's printed above it.
+
+Two more rules are proved only if a sample's estimate never rises with time, which is only tested:
+- The due date is the very first day on which the sample is below its threshold or has too little
+  spare seed.
+- A tested sample is called late exactly when it's below its threshold, or has too little spare seed,
+  on the day that it's sown. If it isn't sown, that's the first day of the season after the plan.
 
 ## What's only tested
 - The germination estimate that's made from the combined tests, which uses floats, and that it never
