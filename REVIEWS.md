@@ -103,3 +103,50 @@ and have a sigma of 25, a threshold of 85 and a reserve of 500. The plans start 
    ditto mark (`"`) in a notes column on two rows is read as one quoted cell, which hides the second
    row and any between. In growing.csv, that had a growing onion sown again. Should the plan say how
    many rows it read from each file?
+
+## 2027-01-09: third review, where the second didn't look
+The code hasn't changed since the second review, so its two bugs are still open. I read the spec, the
+code and its claims, and ran the built program on about 200 odd tables, on odd folder names and links,
+and 500 times while two of its files were being replaced. I timed 221 large banks along other lines:
+up to 7,000 seasons, 20,000 plots, 2,000 cages and 15,000 species. The slowest took 56 s, for
+500,000 samples over 50 seasons. In 10,000 small banks, the plan was the same after shuffling the
+species, samples and tests, turning and shifting the field, or adding a plot and a cage that nothing
+could use. I also carried out season 1 of each, and compared the next year's plan with the first. No
+guard failed.
+
+### Bugs
+I found one, and it's small.
+1. **Turkish names don't match across case.** With the species `Mısır` (maize), a sample whose species
+   is `MISIR` should be planned, since NOTES.md says that names match whatever their case, as `Maïs`
+   and `MAÏS` do. It was refused with `there's no species "MISIR"`, and so was `incir` for `İncir`. If
+   species.csv has both `Mısır` and `MISIR`, the second should be refused as a repeat. They were taken
+   for two species, and a sample of each flowered on the same days 2 m apart, where 300 m is needed.
+
+### For the owner to decide
+The beans here have a sigma of 25, a threshold of 85 and plenty of seed. The plans start on 2027-03-15.
+1. **A sudden fall is mostly discounted, and neither README.md nor NOTES.md says so.** A bean has 99 of
+   100 on 2026-03-01, and 90 of 100 on 2027-03-01, as after a broken seal. At that rate it's below its
+   threshold in May 2027, and at 58% by the next season. The plan has it due on 2028-11-02, and with
+   `--seasons 1` calls it not due. Its latest test is recent, so it isn't listed for a retest. A
+   comment in the code says that tests which are close in time are meant to count for little against
+   the species' rate, but README.md only says "faster if its own tests say so". Should such a fall
+   count in full, or be flagged?
+2. **Half of a flowering time is accepted.** Maize flowers on days 110 to 130, and needs 300 m. A late
+   sample with `flowers_from` 128 and a blank `flowers_to` is taken to flower for three days. It was
+   sown 2 m from a maize that starts on day 131. With `flowers_to` 148, the two were kept apart. Should
+   a sample have to give both days or neither?
+3. **A slip in an old test's year can hide a fall.** A bean with 99 of 100 on 2020-03-01, and 89 on
+   2026-03-01, is due on 2027-05-20. Mistype the first year as 1020 or 0202, and it's due on
+   2030-12-03, with no warning. Should a test from before 1900, say, be a mistake?
+4. **Only season 1 is firm, even if nothing new is learned.** Overdue samples are ranked afresh each
+   year. Take one plot, beans with 79 and 80 of 100, and a biennial onion with 85 and a sigma of 4, all
+   tested on 2026-06-01. The second bean is planned for 2028, but a year later the onion has passed it,
+   and it's planned for 2030. In 10 of the 10,000 small banks, a sample that wasn't late in the first
+   plan was late in the next. Should README.md warn of that, or each season be ranked by its own day?
+5. **Hyphens that print alike make different names.** Word processors leave U+2010 and U+2011. With
+   `Cage-1` listed twice, once with U+2011, that cage was given to two onions in one season. In the
+   same way a sample `ON-1`, with 80 spare seeds, was sown twice, which takes 80 of its reserve. Should
+   the kinds of hyphen match, as the kinds of space do?
+6. **A table can't be a link to a file outside the folder,** such as one species.csv that several
+   years' folders share. The run stops with exit code 2, and advice about package.stet that a curator
+   can't act on. Should such links be followed, or README.md say that they aren't?
