@@ -849,3 +849,79 @@ test "--retest-after only takes a whole number from 1 to 100" with scenarios {
     }
   })
 }
+
+test "a retest leaves a full sowing of a sample that isn't due" with scenarios {
+  with_example(() => {
+    write_rows("species.csv", ["Bean,,insects,0,80,110,85,25,60,90,15"])
+    write_rows("samples.csv", [
+      "A,Bean,600,500,,,", "B,Bean,650,500,,,", "C,Bean,678,500,,,", "D,Bean,679,500,,,",
+      "E,Bean,700,500,50,,",
+    ])
+    write_rows("tests.csv", [
+      "A,2020-06-01,100,98", "B,2020-06-01,100,98", "C,2020-06-01,100,98", "D,2020-06-01,100,98",
+      "E,2020-06-01,100,98",
+    ])
+    write_rows("plots.csv", ["P1,0,0,4,5"])
+    write_rows("cages.csv", [])
+    plan = """
+      5 samples: 0 sown in time, 0 too late, 5 not due, 0 untested
+
+      Season 1, from 2027-03-15
+      No samples
+
+      Reached too late
+      No samples
+
+      Not due in these seasons
+      Sample  Species  Germ.  Due         Limited by
+      A       Bean     96.2%  2045-11-09  germination
+      B       Bean     96.2%  2045-11-09  germination
+      C       Bean     96.2%  2045-11-09  germination
+      D       Bean     96.2%  2045-11-09  germination
+      E       Bean     96.2%  2071-10-07  germination
+
+      Retest before season 1
+      Sample  Species  Last test   Seeds
+      A       Bean     2020-06-01      0
+      B       Bean     2020-06-01     71
+      C       Bean     2020-06-01     99
+      D       Bean     2020-06-01    100
+      E       Bean     2020-06-01     66
+
+      """
+    expect run_command("bank --start 2027-03-15 --seasons 1 --retest-after 5")
+      == CommandResult { stdout: plan }
+  })
+}
+
+test "a retest leaves a sowing of a sample that waits, but not of a dead one" with scenarios {
+  with_example(() => {
+    write_rows("species.csv", ["Bean,,insects,0,80,110,85,25,60,90,15"])
+    write_rows("samples.csv", ["A,Bean,3000,500,,,", "B,Bean,680,500,,,", "C,Bean,600,500,,,"])
+    write_rows("tests.csv", ["A,2020-06-01,100,70", "B,2020-06-01,100,80", "C,2020-06-01,100,0"])
+    write_rows("plots.csv", ["P1,0,0,4,5"])
+    write_rows("cages.csv", [])
+    plan = """
+      3 samples: 0 sown in time, 3 too late, 0 not due, 0 untested
+
+      Season 1, from 2027-03-15
+      Sample  Species  Plot  Cage  Germ.  Seeds  Plants  Flowers                   Due      Notes
+      A       Bean     P1    -     59.9%    112      60  2027-06-02 to 2027-07-02  already  late
+
+      Reached too late
+      Sample  Species  Germ.  Due      Limited by   Outcome
+      C       Bean      0.0%  already  germination  not sown: the spare seed wouldn't give one plant
+      A       Bean     59.9%  already  germination  sown in season 1
+      B       Bean     71.5%  already  germination  not sown: more urgent samples take the room
+
+      Retest before season 1
+      Sample  Species  Last test   Seeds
+      C       Bean     2020-06-01    100
+      A       Bean     2020-06-01    100
+      B       Bean     2020-06-01     85
+
+      """
+    expect run_command("bank --start 2027-03-15 --seasons 1 --retest-after 5")
+      == CommandResult { stdout: plan }
+  })
+}
