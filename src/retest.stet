@@ -2,8 +2,9 @@
 import time { Date }
 import ./bank { Bank, Sample, can_all_flower }
 import ./calendar { Calendar }
+import ./outlook { assess, estimate_in }
 import ./plan { Entry, Plan, make_plan }
-import ./sowing { SeedCount }
+import ./sowing { SeedCount, Stock, yields }
 
 pub type RetestYears = Int where 1 <= it <= 100
 
@@ -24,20 +25,39 @@ spec fn needs_a_retest(sample: Sample, start: Date, years: Int) -> Bool {
   sample.tests.size > 0 and every each in sample.tests { is_too_old(each.date, start, years) }
 }
 
-// The retest has the date of the sample's latest test. It takes 100 seeds, unless fewer are left
-// above the reserve after the plan's sowing, and then it takes all of those.
-spec fn is_right_retest(retest: Retest, entry: Entry) -> Bool {
+// Without this many seeds, the sample still has its reserve and a sowing. That's the plan's own, or
+// else a full one at the lower of its threshold and its estimate for the season after the plan. One
+// that's too weak to give a plant only keeps its reserve.
+spec fn can_spare(entry: Entry, calendar: Calendar, seeds: Int) -> Bool {
   sample = entry.outlook.sample
-  left = sample.stock.seeds - if entry.fate is :sown(booking) { booking.sowing.seeds } else { 0 }
+  left = sample.stock.seeds - sample.stock.reserve - seeds
+  match entry.fate {
+    :sown(booking) => left >= booking.sowing.seeds
+    :unsown(:too_weak) => left >= 0
+    :unsown(_) | :not_due => estimate_in(sample, calendar, calendar.season_count()) is some(later)
+      and yields(
+        left,
+        min(later, sample.threshold * 100),
+        sample.stand.survival,
+        sample.stand.plants,
+      )
+  }
+}
+
+// The retest has the date of the sample's latest test. It takes as many seeds as the sample can
+// spare, up to 100.
+spec fn is_right_retest(retest: Retest, entry: Entry, calendar: Calendar) -> Bool {
+  sample = entry.outlook.sample
   (any each in sample.tests { each.date == retest.last_test })
     and (every each in sample.tests { each.date <= retest.last_test })
-    and retest.seeds == (left - sample.stock.reserve).clamp(0, 100)
+    and (retest.seeds == 0 or (retest.seeds <= 100 and can_spare(entry, calendar, retest.seeds)))
+    and (retest.seeds == 100 or not can_spare(entry, calendar, retest.seeds + 1))
 }
 
 // Returns a retest for each sample whose latest test is more than `years` old, most urgent first.
 pub fn retests(plan: Plan, years: RetestYears) -> List<Retest> {
   claim every each in result {
-    each.rank < plan.entries.size and is_right_retest(each, plan.entries[each.rank])
+    each.rank < plan.entries.size and is_right_retest(each, plan.entries[each.rank], plan.calendar)
   }
 
   claim every rank, entry in plan.entries {
@@ -56,7 +76,7 @@ pub fn retests(plan: Plan, years: RetestYears) -> List<Retest> {
   oldest_allowed = plan.calendar.start().plus_months(-12 * years) else return listed
   for rank, entry in plan.entries {
     invariant every each in listed {
-      each.rank < rank and is_right_retest(each, plan.entries[each.rank])
+      each.rank < rank and is_right_retest(each, plan.entries[each.rank], plan.calendar)
     }
 
     invariant every done in 0..rank {
@@ -92,6 +112,17 @@ pub proof fn reserve_is_never_sown(bank: Bank, calendar: Calendar, years: Retest
       stock.seeds - in_the_field - each.seeds >= min(stock.reserve, stock.seeds)
     }
   }
+}
+
+// Nor may a retest age a sound sample. Take its seeds off one that isn't due, and the due date is
+// just the same.
+pub proof fn due_date_stays(plan: Plan, years: RetestYears, retest: Retest) {
+  require retests(plan, years).has(retest), plan.entries[retest.rank].fate is :not_due
+
+  spec sample = plan.entries[retest.rank].outlook.sample
+  spec stock = Stock { ..sample.stock, seeds: sample.stock.seeds - retest.seeds }
+  claim assess(Sample { ..sample, stock }, plan.calendar)?.days_left
+    == assess(sample, plan.calendar)?.days_left
 }
 
 // None of the bank's samples is planned by an old test without the lab being told.

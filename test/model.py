@@ -2,6 +2,7 @@
 
 It shares nothing with the program: due dates are solved for, where the program searches for them.
 """
+import copy
 import math
 from datetime import date
 from functools import cache
@@ -62,6 +63,11 @@ class Sample:
 
     def plants_from(self, seeds, day):
         return seeds * self.germination(day) * self.survival // CERTAIN
+
+    def due_without(self, seeds):
+        smaller = copy.copy(self)
+        smaller.spare -= seeds
+        return smaller.first_day_below_threshold()
 
     def first_day_below_threshold(self):
         if self.spare * self.survival < self.plants * 100 or self.probit == -math.inf:

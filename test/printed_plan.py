@@ -13,7 +13,7 @@ import time
 from collections import defaultdict, namedtuple
 from datetime import date
 
-from model import Sample
+from model import CERTAIN, Sample
 
 COLUMNS = dict(
     species="species crosses_with pollinator isolation_m flowers_from flowers_to threshold"
@@ -262,7 +262,7 @@ class Plan:
         ), self.summary
 
     def check_retests(self):
-        """Rules 2 and 8."""
+        """Rules 2, 8, 10 and 11."""
         too_old = [sample for sample in self.ranked if sample.tested_on < self.oldest_allowed]
         expected = [[s.sample, s.species, str(date.fromordinal(s.tested_on))] for s in too_old]
         assert_same([row[:-1] for row in self.retests], expected)
@@ -270,10 +270,20 @@ class Plan:
         sown = {row[0]: int(row[5]) for title in self.titles for row in self.sections[title]}
         for sample, row in zip(too_old, self.retests):
             seeds = int(row[-1])
-            left = sample.seeds - sown.get(sample.sample, 0) - seeds
             assert 0 <= seeds <= 100, row
-            assert seeds == 0 or left >= sample.reserve, f"takes the reserve: {row}"
-            assert seeds == 100 or left <= sample.reserve, f"tests too little: {row}"
+            assert seeds == 0 or self.can_spare(sample, seeds, sown), f"takes too much: {row}"
+            assert seeds == 100 or not self.can_spare(sample, seeds + 1, sown), f"too few: {row}"
+            if sample.due > self.end:
+                assert sample.due_without(seeds) == sample.due, f"brings the due date forward: {row}"
+
+    def can_spare(self, sample, seeds, sown):
+        left = sample.spare - seeds
+        if sample.sample in sown:
+            return left >= sown[sample.sample]
+        if sample.due <= self.end and "one plant" in self.obstacle(sample):
+            return left >= 0
+        germination = min(sample.threshold * 100, sample.germination(self.end))
+        return left * germination * sample.survival >= sample.plants * CERTAIN
 
     def second_years(self, season):
         return sorted(
