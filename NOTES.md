@@ -1,13 +1,7 @@
 # Notes
 
 ## Open questions about the spec
-1. What should be retested of a sample that can't spare 100 seeds? The standard test would sow some of
-   its reserve, against rule 2. For now it's listed with just the seeds that are left above its reserve
-   after the plan's own sowing of it, which may be 0. So a short planting is never retested. Should a
-   retest come before the sowing, or be allowed some of the reserve?
-2. Should a retest leave enough seed for a sample that this plan doesn't sow? For now it only leaves
-   the reserve, so it can take seed that a later regrowing needs. The next plan shows that, once the
-   seeds are taken off in samples.csv.
+None.
 
 ## Rules that must always hold
 1. Samples that can cross never flower together within their isolation distance, unless caged,
@@ -28,6 +22,8 @@
 8. With `--retest-after`, every sample whose latest test is too old is listed once for a retest, unless
    it's already growing, and no other is.
 9. Everything above the table of retests is just what's printed without `--retest-after`.
+10. A retest never takes the reserve, or the sowing that's left for regrowing.
+11. Taking a retest's seeds off a sample that isn't due never brings its due date forward.
 
 ## Other rules
 - An annual is sown, flowers and is harvested in one season. A biennial holds one plot for two, and
@@ -66,8 +62,6 @@
 - A growing.csv that's there but can't be read, even a link to nothing, is an unreadable file.
 - A test is too old if it's dated before the same day `--retest-after` years before `--start`. In a
   year with no 29 February, that day is the 28th. If it's before the year 0, no test is too old.
-- A retest takes 100 seeds, or all that's left above the reserve after the plan's sowing of that
-  sample, in whichever season, if that's fewer. A sample with none left is still listed, with 0.
 - "Germ." is the estimate for that season's first day in a season's table, and for the plan's first
   day elsewhere.
 - Names match whatever their case, their invisible characters, and the kind and number of spaces

@@ -79,10 +79,15 @@ table, for the lab. With `--retest-after 2`, the example above ends with:
 It lists each sample whose latest test is dated before the same day that many years before `--start`,
 with the most urgent first. Samples that are untested or already growing aren't listed.
 
-Seeds is how many to sow in trays. **That's the standard 100, unless it would take some of the
-reserve.** It's then just what's left above the reserve after the plan's own sowing of that sample. So
-0 means that the test is too old, but there's no seed to spare for another. Afterward, add the results
-to tests.csv, take the seeds that were used off samples.csv, and plan again.
+Seeds is how many to sow in trays. **That's the standard 100, unless the sample can't spare them.** It's
+then what's left above the reserve and a sowing:
+- A sample that the plan sows keeps that sowing, in whichever season it is.
+- One whose outcome is "the spare seed wouldn't give one plant" keeps only its reserve.
+- Any other keeps a full sowing, counted at the lower of its threshold and its estimate for the first
+  day of the season after the plan. At an estimate of 0, it keeps everything.
+
+So 0 means that the test is too old, but there's no seed to spare for another. Afterward, add the
+results to tests.csv, take the seeds that were used off samples.csv, and plan again.
 
 ## How it decides
 - **Tests.** A sample's latest test, and all its tests from at most 90 days before that, count as one
@@ -149,10 +154,9 @@ growing.csv are checked against those two rules on every run.
 
   The reason that's given for leaving a sample unsown is true.
 - **Retests.** A sample that isn't growing is listed exactly when its latest test is too old. It's
-  listed once, in order of urgency, with that test's date. A retest takes 100 seeds, or fewer if that's
-  all that's left above the reserve after the plan's sowing. So it takes none of the reserve, but **it
-  may leave too little to regrow a sample that this plan doesn't sow.** The table changes nothing
-  that's printed above it.
+  listed once, in order of urgency, with that test's date. A retest takes as many seeds as it can, up to
+  100, without taking the reserve or the sowing that's described above. Taking them off a sample that
+  isn't due leaves its due date just as it was. The table changes nothing that's printed above it.
 
 Two more rules are proved only if a sample's estimate never rises with time, which is only tested:
 - The due date is the very first day on which the sample is below its threshold or has too little
@@ -176,7 +180,7 @@ test/small_banks.py runs the built program on 1,000 small banks, and test/nation
 100,000 samples. Each bank is planned as all annuals, then with biennials, and then a year later with
 those growing. Both scripts check the printed plan against rules 1 to 6 in NOTES.md, and its figures,
 dates and lists against a second version of the aging model, in test/model.py. Each small bank's plans,
-and the large one's last, are made again with `--retest-after`, and checked against rules 8 and 9 too.
+and the large one's last, are made again with `--retest-after`, and checked against rules 8 to 11 too.
 
 Arithmetic and indexes that the compiler can't prove safe are checked at run time. So are an
 estimate's range, the flowering dates and a retest's count of seeds. A failure there stops the run

@@ -833,7 +833,7 @@ test "a retest and the plan's sowing together leave the reserve alone" with scen
       Sample  Species  Last test   Seeds
       A       Bean     2019-05-10     60
       B       Bean     2019-05-10      0
-      C       Bean     2019-05-10     90
+      C       Bean     2019-05-10      1
 
       """
     expect printed.ends_with(retests)
@@ -882,7 +882,7 @@ test "a retest leaves a full sowing of a sample that isn't due" with scenarios {
 
       Retest before season 1
       Sample  Species  Last test   Seeds
-      A       Bean     2020-06-01      0
+      A       Bean     2020-06-01     21
       B       Bean     2020-06-01     71
       C       Bean     2020-06-01     99
       D       Bean     2020-06-01    100

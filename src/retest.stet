@@ -4,7 +4,7 @@ import ./bank { Bank, Sample, can_all_flower }
 import ./calendar { Calendar }
 import ./outlook { assess, estimate_in }
 import ./plan { Entry, Plan, make_plan }
-import ./sowing { SeedCount, Stock, yields }
+import ./sowing { SeedCount, Stock, lowest_germination, sow, yields }
 
 pub type RetestYears = Int where 1 <= it <= 100
 
@@ -87,17 +87,27 @@ pub fn retests(plan: Plan, years: RetestYears) -> List<Retest> {
     last_test = entry.outlook.sample.tests.map(each => each.date).max()
       else panic("an untested sample has no entry")
     if last_test < oldest_allowed {
-      listed.push(Retest { rank, last_test, seeds: seeds_to_test(entry) })
+      listed.push(Retest { rank, last_test, seeds: seeds_to_test(entry, plan.calendar) })
     }
   }
 
   listed
 }
 
-// The plan's sowing comes out of the same spare seed, and a retest mustn't change the plan.
-fn seeds_to_test(entry: Entry) -> SeedCount {
-  sown = if entry.fate is :sown(booking) { booking.sowing.seeds } else { 0 }
-  min(standard_test_seeds, entry.outlook.sample.stock.spare() - sown)
+fn seeds_to_test(entry: Entry, calendar: Calendar) -> SeedCount {
+  min(standard_test_seeds, entry.outlook.sample.stock.spare() - seeds_to_regrow(entry, calendar))
+}
+
+// Returns how much of a sample's spare seed is kept for sowing, which comes before any retest.
+fn seeds_to_regrow(entry: Entry, calendar: Calendar) -> SeedCount {
+  if entry.fate is :sown(booking) { return booking.sowing.seeds }
+  if entry.fate is :unsown(:too_weak) { return 0 }
+
+  sample = entry.outlook.sample
+  later = estimate_in(sample, calendar, calendar.season_count())
+    else panic("an untested sample has no entry")
+  sow(sample.stock, sample.stand, min(later, sample.threshold * 100))?.seeds
+    else sample.stock.spare()
 }
 
 // The harm that a retest mustn't do. Once the lab and the field have both sown what they're told
@@ -121,8 +131,18 @@ pub proof fn due_date_stays(plan: Plan, years: RetestYears, retest: Retest) {
 
   spec sample = plan.entries[retest.rank].outlook.sample
   spec stock = Stock { ..sample.stock, seeds: sample.stock.seeds - retest.seeds }
-  claim assess(Sample { ..sample, stock }, plan.calendar)?.days_left
-    == assess(sample, plan.calendar)?.days_left
+  claim if assess(sample, plan.calendar) returns before
+      and assess(Sample { ..sample, stock }, plan.calendar) returns after {
+    after?.days_left == before?.days_left
+  }
+
+  // With or without those seeds, germination runs out no later than the spare seed does.
+  prove retest.seeds == 0
+    or (lowest_germination(stock, sample.stand) is some(lowest)
+      and lowest <= sample.threshold * 100)
+  prove retest.seeds == 0
+    or (lowest_germination(sample.stock, sample.stand) is some(lowest)
+      and lowest <= sample.threshold * 100)
 }
 
 // None of the bank's samples is planned by an old test without the lab being told.

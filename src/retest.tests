@@ -1,8 +1,9 @@
 import ./bank { Bank, Sample }
 import ./calendar { Calendar }
 import ./field { Field }
-import ./fixtures { plot_at, sample_of }
+import ./fixtures { onion, plot_at, sample_of }
 import ./plan { make_plan }
+import ./planting { Crop }
 import ./viability { GerminationTest }
 
 fn date_of(text: Str) -> Date { Date.parse(text) else panic("that's a date") }
@@ -51,7 +52,7 @@ test "the latest test counts, wherever it's listed" {
   expect listed([sample], "2027-03-15", 8).is_empty()
 }
 
-test "a sample that isn't sown is retested with its spare seed, up to 100" {
+test "a sample that wouldn't give one plant is retested with its spare seed, up to 100" {
   (spare, seeds) = each((0, 0), (1, 1), (99, 99), (100, 100), (101, 100))
   dead = tested_on("a", ["2020-01-01"], 0, spare)
   expect listed([dead], "2027-03-15", 5) == ["a 2020-01-01 {seeds}"]
@@ -63,10 +64,20 @@ test "a sample that has fallen below its reserve is listed with no seeds" {
   expect listed([sample], "2027-03-15", 5) == ["a 2020-01-01 0"]
 }
 
-// At just under 50%, a full stand takes 252 seeds in either season.
-test "a retest leaves the seed that the plan sows, in whichever season" {
+// At just under 50%, a full stand takes 252 seeds in either season, and in the one after them.
+test "a retest leaves a sowing, in whichever season or after the plan" {
   (spare, seeds) = each((200, 0), (252, 0), (253, 1), (351, 99), (352, 100), (353, 100))
   samples = ["a", "b", "unsown"].map(name => tested_on(name, ["2020-01-01"], 50, spare))
   expect listed(samples, "2027-03-15", 5)
-    == ["a 2020-01-01 {seeds}", "b 2020-01-01 {seeds}", "unsown 2020-01-01 100"]
+    == ["a 2020-01-01 {seeds}", "b 2020-01-01 {seeds}", "unsown 2020-01-01 {seeds}"]
+}
+
+test "a sample that will be dead by the season after the plan keeps all of its seed" {
+  dying = Sample {
+    ..tested_on("dying", ["2026-03-14"], 99),
+    sigma: 0.4,
+    crop: Crop { ..onion, area: 1000 },
+  }
+
+  expect listed([dying], "2027-03-15", 1) == ["dying 2026-03-14 0"]
 }
