@@ -882,7 +882,7 @@ test "a retest leaves a full sowing of a sample that isn't due" with scenarios {
 
       Retest before season 1
       Sample  Species  Last test   Seeds
-      A       Bean     2020-06-01     21
+      A       Bean     2020-06-01      0
       B       Bean     2020-06-01     71
       C       Bean     2020-06-01     99
       D       Bean     2020-06-01    100
@@ -919,6 +919,40 @@ test "a retest leaves a sowing of a sample that waits, but not of a dead one" wi
       C       Bean     2020-06-01    100
       A       Bean     2020-06-01    100
       B       Bean     2020-06-01     85
+
+      """
+    expect run_command("bank --start 2027-03-15 --seasons 1 --retest-after 5")
+      == CommandResult { stdout: plan }
+  })
+}
+
+test "a retest that would get fewer than 50 seeds gets none, and is still listed" with scenarios {
+  with_example(() => {
+    write_rows("species.csv", ["Bean,,insects,0,80,110,85,25,60,90,15"])
+    write_rows("samples.csv", ["A,Bean,581,500,,,", "B,Bean,629,500,,,", "C,Bean,630,500,,,"])
+    write_rows("tests.csv", ["A,2020-06-01,100,90", "B,2020-06-01,100,90", "C,2020-06-01,100,90"])
+    write_rows("plots.csv", ["P1,0,0,4,5", "P2,6,0,4,5", "P3,12,0,4,5"])
+    write_rows("cages.csv", [])
+    plan = """
+      3 samples: 0 sown in time, 3 too late, 0 not due, 0 untested
+
+      Season 1, from 2027-03-15
+      Sample  Species  Plot  Cage  Germ.  Seeds  Plants  Flowers                   Due      Notes
+      A       Bean     P1    -     84.3%     80      60  2027-06-02 to 2027-07-02  already  late
+      B       Bean     P2    -     84.3%     80      60  2027-06-02 to 2027-07-02  already  late
+      C       Bean     P3    -     84.3%     80      60  2027-06-02 to 2027-07-02  already  late
+
+      Reached too late
+      Sample  Species  Germ.  Due      Limited by   Outcome
+      A       Bean     84.3%  already  germination  sown in season 1
+      B       Bean     84.3%  already  germination  sown in season 1
+      C       Bean     84.3%  already  germination  sown in season 1
+
+      Retest before season 1
+      Sample  Species  Last test   Seeds
+      A       Bean     2020-06-01      0
+      B       Bean     2020-06-01      0
+      C       Bean     2020-06-01     50
 
       """
     expect run_command("bank --start 2027-03-15 --seasons 1 --retest-after 5")
