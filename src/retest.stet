@@ -45,13 +45,18 @@ spec fn can_spare(entry: Entry, calendar: Calendar, seeds: Int) -> Bool {
 }
 
 // The retest has the date of the sample's latest test. It takes as many seeds as the sample can
-// spare, up to 100.
+// spare, up to 100, or none if that's fewer than 50.
 spec fn is_right_retest(retest: Retest, entry: Entry, calendar: Calendar) -> Bool {
   sample = entry.outlook.sample
   (any each in sample.tests { each.date == retest.last_test })
     and (every each in sample.tests { each.date <= retest.last_test })
-    and (retest.seeds == 0 or (retest.seeds <= 100 and can_spare(entry, calendar, retest.seeds)))
-    and (retest.seeds == 100 or not can_spare(entry, calendar, retest.seeds + 1))
+    and if retest.seeds == 0 {
+      not can_spare(entry, calendar, 50)
+    } else {
+      50 <= retest.seeds <= 100
+        and can_spare(entry, calendar, retest.seeds)
+        and (retest.seeds == 100 or not can_spare(entry, calendar, retest.seeds + 1))
+    }
 }
 
 // Returns a retest for each sample whose latest test is more than `years` old, most urgent first.

@@ -270,9 +270,10 @@ class Plan:
         sown = {row[0]: int(row[5]) for title in self.titles for row in self.sections[title]}
         for sample, row in zip(too_old, self.retests):
             seeds = int(row[-1])
-            assert 0 <= seeds <= 100, row
+            assert seeds == 0 or 50 <= seeds <= 100, row
             assert seeds == 0 or self.can_spare(sample, seeds, sown), f"takes too much: {row}"
-            assert seeds == 100 or not self.can_spare(sample, seeds + 1, sown), f"too few: {row}"
+            more = max(seeds + 1, 50)
+            assert seeds == 100 or not self.can_spare(sample, more, sown), f"too few: {row}"
             if sample.due > self.end:
                 assert sample.due_without(seeds) == sample.due, f"brings the due date forward: {row}"
 
