@@ -22,7 +22,8 @@ None.
 8. With `--retest-after`, every sample whose latest test is too old is listed once for a retest, unless
    it's already growing, and no other is.
 9. Everything above the table of retests is just what's printed without `--retest-after`.
-10. A retest never takes the reserve, or the sowing that's left for regrowing.
+10. A retest takes 0 seeds, or 50 to 100, and never takes the reserve or the sowing that's left for
+    regrowing.
 11. Taking a retest's seeds off a sample that isn't due never brings its due date forward.
 
 ## Other rules

@@ -86,8 +86,9 @@ then what's left above the reserve and a sowing:
 - Any other keeps a full sowing, counted at the lower of its threshold and its estimate for the first
   day of the season after the plan. At an estimate of 0, it keeps everything.
 
-So 0 means that the test is too old, but there's no seed to spare for another. Afterward, add the
-results to tests.csv, take the seeds that were used off samples.csv, and plan again.
+Fewer than 50 would be too small a test to trust, and Seeds is then 0. So 0 means that the test is too
+old, but there's too little seed to spare for another. Afterward, add the results to tests.csv, take
+the seeds that were used off samples.csv, and plan again.
 
 ## How it decides
 - **Tests.** A sample's latest test, and all its tests from at most 90 days before that, count as one
@@ -155,8 +156,9 @@ growing.csv are checked against those two rules on every run.
   The reason that's given for leaving a sample unsown is true.
 - **Retests.** A sample that isn't growing is listed exactly when its latest test is too old. It's
   listed once, in order of urgency, with that test's date. A retest takes as many seeds as it can, up to
-  100, without taking the reserve or the sowing that's described above. Taking them off a sample that
-  isn't due leaves its due date just as it was. The table changes nothing that's printed above it.
+  100, without taking the reserve or the sowing that's described above, or none if that's fewer
+  than 50. Taking them off a sample that isn't due leaves its due date just as it was. The table changes
+  nothing that's printed above it.
 
 Two more rules are proved only if a sample's estimate never rises with time, which is only tested:
 - The due date is the very first day on which the sample is below its threshold or has too little

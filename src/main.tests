@@ -833,7 +833,7 @@ test "a retest and the plan's sowing together leave the reserve alone" with scen
       Sample  Species  Last test   Seeds
       A       Bean     2019-05-10     60
       B       Bean     2019-05-10      0
-      C       Bean     2019-05-10      1
+      C       Bean     2019-05-10      0
 
       """
     expect printed.ends_with(retests)

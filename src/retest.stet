@@ -13,6 +13,9 @@ pub data Retest { rank: Size, last_test: Date, seeds: SeedCount }
 
 const standard_test_seeds = 100
 
+// The next plan goes by the retest, so a few seeds that fail by chance would write off the sample.
+const fewest_test_seeds = 50
+
 // The date is before the same day this many years before `start`, where February 29 becomes
 // February 28 in a year that lacks it.
 spec fn is_too_old(date: Date, start: Date, years: Int) -> Bool {
@@ -29,6 +32,7 @@ spec fn needs_a_retest(sample: Sample, start: Date, years: Int) -> Bool {
 // else a full one at the lower of its threshold and its estimate for the season after the plan. One
 // that's too weak to give a plant only keeps its reserve.
 spec fn can_spare(entry: Entry, calendar: Calendar, seeds: Int) -> Bool {
+  opaque
   sample = entry.outlook.sample
   left = sample.stock.seeds - sample.stock.reserve - seeds
   match entry.fate {
@@ -100,11 +104,16 @@ pub fn retests(plan: Plan, years: RetestYears) -> List<Retest> {
 }
 
 fn seeds_to_test(entry: Entry, calendar: Calendar) -> SeedCount {
-  min(standard_test_seeds, entry.outlook.sample.stock.spare() - seeds_to_regrow(entry, calendar))
+  left = entry.outlook.sample.stock.spare() - seeds_to_regrow(entry, calendar)
+  if left < fewest_test_seeds { 0 } else { min(standard_test_seeds, left) }
 }
 
 // Returns how much of a sample's spare seed is kept for sowing, which comes before any retest.
 fn seeds_to_regrow(entry: Entry, calendar: Calendar) -> SeedCount {
+  claim every seeds in 1..=100 {
+    can_spare(entry, calendar, seeds) == (seeds <= entry.outlook.sample.stock.spare() - result)
+  }
+
   if entry.fate is :sown(booking) { return booking.sowing.seeds }
   if entry.fate is :unsown(:too_weak) { return 0 }
 

@@ -53,7 +53,7 @@ test "the latest test counts, wherever it's listed" {
 }
 
 test "a sample that wouldn't give one plant is retested with its spare seed, up to 100" {
-  (spare, seeds) = each((0, 0), (1, 1), (99, 99), (100, 100), (101, 100))
+  (spare, seeds) = each((0, 0), (1, 0), (49, 0), (50, 50), (99, 99), (100, 100), (101, 100))
   dead = tested_on("a", ["2020-01-01"], 0, spare)
   expect listed([dead], "2027-03-15", 5) == ["a 2020-01-01 {seeds}"]
 }
@@ -66,7 +66,8 @@ test "a sample that has fallen below its reserve is listed with no seeds" {
 
 // At just under 50%, a full stand takes 252 seeds in either season, and in the one after them.
 test "a retest leaves a sowing, in whichever season or after the plan" {
-  (spare, seeds) = each((200, 0), (252, 0), (253, 1), (351, 99), (352, 100), (353, 100))
+  (spare, seeds) =
+    each((200, 0), (252, 0), (253, 0), (301, 0), (302, 50), (351, 99), (352, 100), (353, 100))
   samples = ["a", "b", "unsown"].map(name => tested_on(name, ["2020-01-01"], 50, spare))
   expect listed(samples, "2027-03-15", 5)
     == ["a 2020-01-01 {seeds}", "b 2020-01-01 {seeds}", "unsown 2020-01-01 {seeds}"]
