@@ -959,3 +959,19 @@ test "a retest that would get fewer than 50 seeds gets none, and is still listed
       == CommandResult { stdout: plan }
   })
 }
+
+test "a sample with half a flowering time is a mistake" with scenarios {
+  with_example(() => {
+    write_rows("species.csv", ["Maize,,wind,300,110,130,85,45,100,80,12"])
+    write_rows("tests.csv", ["A,2026-06-01,100,70", "B,2026-06-01,100,80"])
+    write_rows("plots.csv", ["P1,0,0,4,5", "P2,6,0,4,5"])
+    write_rows("cages.csv", [])
+    for (a, b, line) in [("128,", "131,151", 2), ("128,148", ",130", 3)] {
+      write_rows("samples.csv", ["A,Maize,3000,500,,{a}", "B,Maize,3000,500,,{b}"])
+      expect run_command("bank --start 2027-03-15 --seasons 1") == CommandResult {
+        exit_code: 1,
+        stderr: "regrow: samples.csv, line {line}: give both flowers_from and flowers_to, or neither\n",
+      }
+    }
+  })
+}
