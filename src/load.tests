@@ -384,3 +384,21 @@ test "a damaged growing.csv is refused or planned, and never crashes" (
   bank = bank_growing(damaged.utf8_lossy()) catch _ { return }
   _ = plan.make_plan(bank, fixtures.three_seasons())
 }
+
+test "a sample flowers on days that one row gave in full, or else it's refused" (
+  first: Day?,
+  last: Day?,
+) {
+  blank = each("", " ")
+  cells = [first, last].map(day => if day is some(given) { "{given}" } else { blank })
+  text = "{File.samples.text}A3,onion,1,1,,{cells.join(",")},"
+  match (first, last) {
+    (none, none) =>
+      expect load_with(:samples, text).samples[2].crop.flowering == fixtures.onion.flowering
+    (some(from), some(to)) if from <= to => {
+      expect load_with(:samples, text).samples[2].crop.flowering
+        == Flowering { first: from, last: to }
+    }
+    else => expect load_with(:samples, text) fails BadInput { place: Place { line: 5, .. }, .. }
+  }
+}
