@@ -31,7 +31,7 @@ Only the cells marked * may be blank.
 | | life_cycle* | `annual` or `biennial`. A blank means annual, and so does a missing or misspelled heading |
 | samples.csv | sample, species | One lot of seed. Enter regrown seed as a new sample, and remove the old |
 | | seeds, reserve | The seeds that are left, and how many of those mustn't be touched |
-| | threshold\*, flowers_from\*, flowers_to\* | Its own values, if they differ from its species' |
+| | threshold\*, flowers_from\*, flowers_to\* | Its own values, if they differ from its species'. Give both days or neither |
 | tests.csv | sample, date, tested, germinated | A germination test, with its counts of seeds |
 | plots.csv | plot, x_m, y_m, width_m, length_m | A rectangle from (x, y) to (x + width, y + length) |
 | cages.csv | cage, area_m2 | An insect cage, and the ground that it covers |

@@ -34,7 +34,7 @@ data SpeciesRow is Csv {
   life_cycle: LifeCycle?,
 }
 
-// A blank in one of the optional columns takes the species' value.
+// A blank threshold takes the species' value, and so does a blank pair of flowering days.
 data SampleRow is Csv {
   sample: Text,
   species: Text,
@@ -139,8 +139,12 @@ fn flowering(first: Day, last: Day, place: Place) -> Flowering {
 
 fn SampleRow.to_sample(self, species: Species, place: Place) -> Sample {
   usual = species.row
-  own_flowering =
-    flowering(@flowers_from else usual.flowers_from, @flowers_to else usual.flowers_to, place)
+  own_flowering = match (@flowers_from, @flowers_to) {
+    (some(first), some(last)) => flowering(first, last, place)
+    (none, none) => species.crop.flowering
+    else => fail place.mistake("give both flowers_from and flowers_to, or neither")
+  }
+
   Sample {
     name: @sample,
     species: usual.species,

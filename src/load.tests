@@ -5,7 +5,7 @@ import ./plan
 
 table File | text: Str {
   species  | "species,crosses_with,pollinator,isolation_m,flowers_from,flowers_to,threshold,sigma_years,plants,survival,area_m2\nOnion, shallot; ,insects,400.5,60,90,85,10,100,80,20\nShallot,,wind,0,1,365,70,2.5,50,100,0.5\n"
-  samples  | "\u{feff}Sample, Species,seeds,reserve,threshold,flowers_from,flowers_to,donor\r\nA1,ONION,900,500,,,,Ann\r\n,,,,,,,\r\nA2,onion,10,500,60,70,,Bo\r\n"
+  samples  | "\u{feff}Sample, Species,seeds,reserve,threshold,flowers_from,flowers_to,donor\r\nA1,ONION,900,500,,,,Ann\r\n,,,,,,,\r\nA2,onion,10,500,60,70,95,Bo\r\n"
   tests    | "sample,date,tested,germinated\na2,2027-03-01,50,45\n"
   plots    | "plot,x_m,y_m,width_m,length_m\nnorth,-5,0,10,2.5\n"
   cages    | "cage,area_m2\nC1,20\n"
@@ -45,7 +45,7 @@ test "a sample takes its species' values, unless it has its own" {
   }
 
   expect bank.samples[1].threshold == 60
-  expect bank.samples[1].crop.flowering == Flowering { first: 70, last: 90 }
+  expect bank.samples[1].crop.flowering == Flowering { first: 70, last: 95 }
   expect bank.samples[1].tests == [GerminationTest { date: start, tested: 50, germinated: 45 }]
   expect bank.field == Field([Plot { name: "north", x: -5, y: 0, width: 10, length: 2.5 }], [])
 }
@@ -63,7 +63,7 @@ test "names have to be known, and to be listed once" {
 }
 
 test "values that contradict each other are refused" {
-  expect mistake_after(:samples, "A3,onion,1,1,,91,,")
+  expect mistake_after(:samples, "A3,onion,1,1,,91,90,")
     == "samples, line 5: flowering ends on day 90, before it starts on day 91"
   expect mistake_after(:tests, "A1,2020-01-01,0,0") == "tests, line 3: no seeds were tested"
   expect mistake_after(:tests, "A1,2020-01-01,5,6")
