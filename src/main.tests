@@ -975,3 +975,71 @@ test "a sample with half a flowering time is a mistake" with scenarios {
     }
   })
 }
+
+// Writes a bank whose overdue onion is a biennial, under these last headings of species.csv.
+fn write_onion_and_bean(headings: Str, bean: Str, onion: Str) {
+  write_file(
+    "bank/species.csv",
+    """
+      species,crosses_with,pollinator,isolation_m,flowers_from,flowers_to,threshold,{headings}
+      Bean,,insects,0,80,110,85,25,60,90,15,{bean}
+      Onion,,insects,100,95,125,85,15,100,80,12,{onion}
+      """,
+  )
+  write_rows("samples.csv", ["A,Onion,3000,500,,,", "B,Bean,3000,500,,,"])
+  write_file(
+    "bank/tests.csv",
+    """
+      sample,date,tested,germinated,Germinated %
+      A,2026-06-01,100,70,70%
+      B,2026-06-01,100,80,80%
+      """,
+  )
+  write_rows("plots.csv", ["P1,0,0,4,5"])
+  write_rows("cages.csv", [])
+}
+
+test "a biennial stays one, however its heading was typed or pasted" with scenarios {
+  with_example(() => {
+    plan = """
+      2 samples: 0 sown in time, 2 too late, 0 not due, 0 untested
+
+      Season 1, from 2027-03-15
+      Sample  Species  Plot  Cage  Germ.  Seeds  Plants  Flowers                   Due      Notes
+      A       Onion    P1    -     68.1%    184     100  2028-06-17 to 2028-07-17  already  late, biennial
+
+      Season 2, from 2028-03-15
+      No samples
+
+      Second-year plants in season 2
+      Sample  Species  Plot  Cage  Flowers
+      A       Onion    P1    -     2028-06-17 to 2028-07-17
+
+      Reached too late
+      Sample  Species  Germ.  Due      Limited by   Outcome
+      A       Onion    68.1%  already  germination  sown in season 1
+      B       Bean     79.1%  already  germination  not sown: more urgent samples take the room
+
+      """
+    for headings in [
+      "sigma_years,plants,survival,area_m2,life_cycle\u{a0}",
+      "sigma_years,plants,survival,area_m2,life_cycle\u{200e}",
+      "sigma_years,plants,survival,area_m2,lifecycle",
+      "sigma-years,plants,survival,area_m2\u{200e},Life cycle",
+    ] {
+      write_onion_and_bean(headings, bean: "", onion: "biennial")
+      expect run_command(two_seasons) == CommandResult { stdout: plan }
+    }
+  })
+}
+
+test "two headings that match one column are a mistake" with scenarios {
+  with_example(() => {
+    headings = "sigma_years,plants,survival,area_m2,life_cycle,lifecycle"
+    write_onion_and_bean(headings, bean: ",annual", onion: "biennial,annual")
+    expect run_command(two_seasons) == CommandResult {
+      exit_code: 1,
+      stderr: "regrow: species.csv, line 1: two columns have the same name\n",
+    }
+  })
+}
