@@ -402,3 +402,77 @@ test "a sample flowers on days that one row gave in full, or else it's refused" 
     else => expect load_with(:samples, text) fails BadInput { place: Place { line: 5, .. }, .. }
   }
 }
+
+// What can be typed or pasted into a heading without changing its column.
+const fillers = " \t\n\u{a0}\u{2009}\u{202f}\u{3000}\u{ad}\u{200b}\u{200e}\u{2060}\u{feff}\u{7f}_-"
+
+// Any of these makes it another heading.
+const marks = "%.:/*2x\u{301}\u{2010}\u{2013}"
+
+type Slip = capital(u8) | filler(at: u8, which: u8) | no_underscores
+
+fn retyped(column: Str, slips: [Slip]) -> Text {
+  var chars = column.char_list()
+  for slip in slips {
+    match slip {
+      :capital(at) => {
+        edit char = chars[Int(at) % chars.size]
+        char = unicode.upper_char(char)
+      }
+      :filler(at, which) => {
+        chars.insert(
+          Int(at) % (chars.size + 1),
+          fillers.char_list()[Int(which) % fillers.char_count()],
+        )
+      }
+      :no_underscores => chars.retain(char => char != '_')
+    }
+  }
+
+  chars.map(char => "{char}").join("")
+}
+
+// Each table that has a column, including the one that may be missing.
+const headed_tables: List<(File?, Text)> = [
+  (File.species, with_life_cycle("life_cycle", "biennial")),
+  (
+    File.samples,
+    File.samples.text.trim_prefix("\u{feff}").replace("Sample, Species", "sample,species"),
+  ),
+  (File.tests, File.tests.text),
+  (File.plots, File.plots.text),
+  (File.cages, File.cages.text),
+  (none, "sample,plot,cage\nL1,P1,C1"),
+]
+
+// With no file, the text is a growing.csv.
+fn load_headed(file: File?, headings: [Text], rows: [Text]) -> Bank {
+  text = "{headings.map(heading => "\"{heading}\"").join(",")}\n{rows.join("\n")}"
+  if file is some(changed) { load_with(changed, text) } else { bank_growing(text) }
+}
+
+test "a heading matches its column however it's typed, unless it has another mark" (
+  column: u8,
+  slips: List<Slip>,
+  mark: u8,
+) {
+  (file, text) = each(headed_tables)
+  plain = text.lines()[0].split(',').map(heading => "{heading}")
+  rows = text.lines()[1..].map(row => "{row}")
+  bank = load_headed(file, plain, rows)
+
+  at = Int(column) % plain.size
+  var typed = copy plain
+  typed[at] = retyped(plain[at], slips)
+  expect load_headed(file, typed, rows) == bank
+
+  wider = rows.map(row => "{row},")
+  marked = "{typed[at]}{marks.char_list()[Int(mark) % marks.char_count()]}"
+  expect load_headed(file, plain + [marked], wider) == bank
+  if plain[at] != "donor" {
+    expect load_headed(file, plain + [typed[at]], wider) fails BadInput {
+      message: "two columns have the same name",
+      ..,
+    }
+  }
+}
