@@ -16,6 +16,10 @@ A folder with five CSV files in UTF-8, like [example/](example). It may also hol
 growing.csv. Each needs all of the columns below, except `life_cycle`, and any others are ignored.
 Only the cells marked * may be blank.
 
+A heading matches its column whatever its case, invisible characters, spaces, underscores and hyphens
+(`-`), so `Life cycle` and `lifecycle` both match `life_cycle`. Other marks count, so `Germinated %` is
+ignored. Two headings that match one column are a mistake.
+
 | File | Column | Meaning |
 |-|-|-|
 | species.csv | species | Its name |

@@ -29,9 +29,8 @@ pub fn Table.each_row_with_cells<T: csv.Csv + Owned>(
 ) {
   {
     columns = csv.column_names<T>()
-    text = with_other_headings_numbered(@text, columns)
+    text = with_plain_headings(@text, columns)
     var reader = csv.named_reader(text, ',')
-    reader.rename_columns(heading => column_of(heading))
     for column in columns {
       if not reader.names.has(column) and not may_lack.has(column) {
         fail @place(1).mistake("the column {column} is missing")
@@ -55,14 +54,24 @@ pub fn Table.each_row_with_cells<T: csv.Csv + Owned>(
   }
 }
 
-fn column_of(heading: Str) -> Text { heading.trim().lower_ascii() }
+// A heading matches as a name does, but spaces, underscores and hyphens don't count at all. Nor do
+// control characters, which a spreadsheet may not show.
+fn heading_key(heading: Str) -> Text {
+  unicode.split_where(name_key(heading), char => is_filler(char)).join("")
+}
 
-// The reader refuses any heading that's repeated, which only matters for a column that's needed.
-fn with_other_headings_numbered(text: Str, needed: [Text]) -> Text {
+fn is_filler(char: Char) -> Bool {
+  char is ' ' | '_' | '-' or unicode.category(char) is :control
+}
+
+// Gives each heading its column's own name. The others are numbered, since the reader refuses any
+// heading that's repeated, which only matters for a column that's needed.
+fn with_plain_headings(text: Str, needed: [Text]) -> Text {
   var header = csv.reader(text, ','), writer = csv.Writer.for_programs(',')
   if not header.next() { return text }
+  columns = Map.of(needed, column => (heading_key(column), column))
   for at, heading in header.row {
-    writer.write_cell(if needed.has(column_of(heading)) { heading } else { "{at}:{heading}" })
+    writer.write_cell(columns.get(heading_key(heading)) else "{at}:{heading}")
   }
 
   // Every row stays on its line, even below a heading that has line breaks.
