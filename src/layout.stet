@@ -38,7 +38,7 @@ pub type Layout {
   }
 
 // `at` is a position in the list of plantings.
-data Placed { place: Int, at: Size }
+pub data Placed { place: Int, at: Size }
 
 pub spec fn uses_plot(plantings: [Planting], plot: Plot) -> Bool {
   any each in plantings { each.spot.plot.name == plot.name }
@@ -108,17 +108,10 @@ pub spec fn can_have_cage(plantings: [Planting], without: Size?, crop: Crop, cag
     and every at, other in plantings { at == without or other.spot.cage?.name != cage.name }
 }
 
-pub spec fn can_have_plot(
-  plantings: [Planting],
-  without: Size?,
-  crop: Crop,
-  plot: Plot,
-  cage: Cage?,
-) -> Bool {
-  crop.area <= plot.area() and plot.holds(cage) and every at, other in plantings {
-    at == without
-      or (other.spot.plot.name != plot.name
-        and (not crop.is_rival(other.crop) or crop.is_isolated(plot, cage is not none, other)))
+pub spec fn can_have_plot(plantings: [Planting], crop: Crop, plot: Plot, cage: Cage?) -> Bool {
+  crop.area <= plot.area() and plot.holds(cage) and every other in plantings {
+    other.spot.plot.name != plot.name
+      and (not crop.is_rival(other.crop) or crop.is_isolated(plot, cage is not none, other))
   }
 }
 
@@ -167,65 +160,84 @@ pub fn Layout.cages_for(self, crop: Crop, without: Size?) -> List<Cage?> {
   cages
 }
 
-// Returns the plots where a crop could grow in this cage or in the open, best first. It stops at
-// `limit` of them, and only tries those that `is_promising` allows, given their positions too.
-pub fn Layout.plots_for(
+// Returns the best plot where a crop could grow in this cage or in the open. It only tries those
+// whose positions `is_promising` allows.
+pub fn Layout.plot_for(
   self,
   crop: Crop,
   cage: Cage?,
-  without: Size?,
-  limit: Size?,
-  is_promising: fn(Size, Plot) -> Bool,
-) -> List<read Plot> {
-  proved require if without is some(at) { at < @plantings.size }
-  claim every plot in result {
-    @field.plots.has(plot) and can_have_plot(@plantings, without, crop, plot, cage)
-  }
-
-  claim every plot in result {
-    any i, each in @field.plots { each == plot and is_promising(i, plot) }
-  }
-
-  claim if result.is_empty() and without is none {
-    every i, plot in @field.plots {
-      not is_promising(i, plot) or not can_have_plot(@plantings, none, crop, plot, cage)
+  is_promising: fn(Size) -> Bool,
+) -> read Plot? {
+  claim match result {
+    some(plot) => can_have_plot(@plantings, crop, plot, cage)
+      and any i, each in @field.plots { each == plot and is_promising(i) }
+    none => every i, plot in @field.plots {
+      not is_promising(i) or not can_have_plot(@plantings, crop, plot, cage)
     }
   }
 
   is_caged = cage is not none
-  rivals = @by_place.filter(each => {
-    other = @plantings[each.at]
-    each.at != without and crop.is_rival(other.crop) and crop.needs_distance(is_caged, other)
-  })
-
-  var plots = List<read Plot>()
+  rivals = @rivals_of(crop, is_caged)
   for i, plot in @field.plots {
-    is_freed = without is some(at) and @plantings[at].spot.plot.name == plot.name
-    if (is_freed or not @is_plot_taken[i])
+    if not @is_plot_taken[i]
         and crop.area <= plot.area()
         and plot.holds(cage)
-        and is_promising(i, plot)
-        and @is_clear(rivals, crop, plot, is_caged) {
-      plots.push(plot)
-      if plots.size == limit { break }
+        and is_promising(i)
+        and @find_too_close(rivals, crop, plot, is_caged) is none {
+      return plot
     }
   }
 
-  plots
+  none
 }
 
-// Works outward from the plot's own place, so one that isn't safe is ruled out in a few steps.
-fn Layout.is_clear(self, rivals: [Placed], crop: Crop, plot: Plot, is_caged: Bool) -> Bool {
-  proved require every rival in rivals { rival.at < @plantings.size }
-  claim result == every rival in rivals { crop.is_isolated(plot, is_caged, @plantings[rival.at]) }
+// Returns the plantings that a crop has to keep its distance from, in order of place.
+pub fn Layout.rivals_of(self, crop: Crop, is_caged: Bool) -> List<Placed> {
+  claim every rival in result { rival.at < @plantings.size }
 
-  place = place_of(plot)
-  middle = rivals.partition_point(rival => rival.place < place)
+  @by_place.filter(each => {
+    other = @plantings[each.at]
+    crop.is_rival(other.crop) and crop.needs_distance(is_caged, other)
+  })
+}
+
+// Returns the position of a rival that's too close to a plot. It works outward from the plot's own
+// place, so one is usually found in a few steps.
+pub fn Layout.find_too_close(
+  self,
+  rivals: [Placed],
+  crop: Crop,
+  plot: Plot,
+  is_caged: Bool,
+) -> Size? {
+  proved require every rival in rivals { rival.at < @plantings.size }
+  claim (result is none)
+    == every rival in rivals { crop.is_isolated(plot, is_caged, @plantings[rival.at]) }
+
+  middle = position_among(rivals, plot)
   for step in 0..max(middle, rivals.size - middle) {
     for i in [middle - 1 - step, middle + step] {
       rival = rivals.get(i) else continue
-      if not crop.is_isolated(plot, is_caged, @plantings[rival.at]) { return false }
+      if not crop.is_isolated(plot, is_caged, @plantings[rival.at]) { return rival.at }
     }
+  }
+
+  none
+}
+
+// Returns where a plot would come among plantings that are in order of place.
+pub fn position_among(placed: [Placed], plot: Plot) -> Size {
+  place = place_of(plot)
+  placed.partition_point(each => each.place < place)
+}
+
+// Says whether a planting could be added, if the one at `without` were dug up.
+pub fn Layout.has_room(self, without: Size, added: Planting) -> Bool {
+  proved require is_usable(@field, added.spot, added.crop) and added.is_flowering
+  claim result == can_join(self, without, added)
+
+  for at, other in @plantings {
+    if at != without and not can_grow_together(other, added) { return false }
   }
 
   true

@@ -1,6 +1,7 @@
 // Fits one more sample into a season, after all the more urgent ones.
 import ./field { Cage, Field, Plot }
-import ./layout { Layout, can_join, is_sound, uses_plot }
+import ./layout { Layout, can_join, is_sound, is_usable, uses_plot }
+import ./openings { Openings }
 import ./planting { Crop, Planting, Spot, can_grow_together, is_in_the_way, is_large_enough }
 
 // A sample that's waiting to be sown.
@@ -79,11 +80,12 @@ pub fn with_added(layout: Layout, settled_before: Int, candidate: Candidate) -> 
     return layout.plantings + [candidate.planted_at(spot)]
   }
 
+  var openings = Openings()
   for at, mover in reverse layout.plantings {
     if mover.rank < settled_before { break }
     if mover.crop.life_cycle is :biennial { continue }
 
-    (moved, added) = find_pair(layout, at, candidate) else continue
+    (moved, added) = find_pair(layout, edit openings, at, candidate) else continue
     var rearranged = copy layout.plantings
     rearranged[at] = moved
     rearranged.push(added)
@@ -112,15 +114,20 @@ pub fn best_spot(when_sown: Layout, in_flower: Layout, candidate: Candidate) -> 
 
   crop = candidate.crop
   for cage in in_flower.cages_for(crop, without: none).first_items(2) {
-    plots = in_flower.plots_for(crop, cage, without: none, limit: 1, (i, _) => when_sown.is_free(i))
-    if plots.first() is some(plot) { return Spot { plot, cage } }
+    plot = in_flower.plot_for(crop, cage, i => when_sown.is_free(i)) else continue
+    return Spot { plot, cage }
   }
 
   none
 }
 
 // Finds spots for both the planting at this position and the candidate, among the other plantings.
-fn find_pair(layout: Layout, at: Size, candidate: Candidate) -> (Planting, Planting)? {
+fn find_pair(
+  layout: Layout,
+  edit openings: Openings,
+  at: Size,
+  candidate: Candidate,
+) -> (Planting, Planting)? {
   proved require at < layout.plantings.size and layout.plantings[at].is_flowering
   claim if result is some((moved, added)) {
     moved.rank == layout.plantings[at].rank
@@ -134,45 +141,63 @@ fn find_pair(layout: Layout, at: Size, candidate: Candidate) -> (Planting, Plant
       and can_grow_together(moved, added)
   }
 
-  mover = layout.plantings[at]
   for cage in layout.cages_for(candidate.crop, without: at) {
-    // The candidate had no spot, so it can only gain one that the mover was in the way of.
-    plots = layout.plots_for(
-      candidate.crop,
-      cage,
-      without: at,
-      limit: none,
-      (_, plot) => is_in_the_way(mover, candidate.crop, plot, cage),
-    )
+    plots = openings.shortlist(layout, candidate.crop, cage, without: at)
     if plots.is_empty() { continue }
 
-    mover_spots = spots_to_move_to(layout, at, taken: cage)
-    if mover_spots.is_empty() { continue }
-
+    var spots = spots_to_move_to(layout, edit openings, at, taken: cage)
     for plot in plots {
+      invariant every spot in spots { is_usable(layout.field, spot, layout.plantings[at].crop) }
+
+      if spots.is_empty() { break }
+
       added = candidate.planted_at(Spot { plot, cage })
-      spot = mover_spots.first_where(
-        spot => not is_in_the_way(added, mover.crop, spot.plot, spot.cage)
-      ) else continue
-      return (Planting { ..mover, spot }, added)
+      moved = move_beside(layout, at, added, edit spots) else continue
+      if layout.has_room(at, added) { return (moved, added) }
     }
   }
 
   none
 }
 
-// Returns the spots where the planting at this position could grow without a cage that's taken.
-fn spots_to_move_to(layout: Layout, at: Size, taken: Cage?) -> List<Spot> {
-  proved require at < layout.plantings.size and layout.plantings[at].is_flowering
-  claim every spot in result {
-    can_join(layout, at, Planting { ..layout.plantings[at], spot })
+// Moves the planting at this position to the first of these spots that's safe once another is
+// added. Those that turn out to have no room anyway are dropped, so that they aren't checked again.
+fn move_beside(layout: Layout, at: Size, added: Planting, edit spots: List<Spot>) -> Planting? {
+  proved require at < layout.plantings.size
+    and layout.plantings[at].is_flowering
+    and added.is_flowering
+  proved require every spot in spots { is_usable(layout.field, spot, layout.plantings[at].crop) }
+  claim every spot in spots { is_usable(layout.field, spot, layout.plantings[at].crop) }
+  claim if result is some(moved) {
+    moved.rank == layout.plantings[at].rank
+      and moved.crop == layout.plantings[at].crop
+      and can_join(layout, at, moved)
+      and can_grow_together(added, moved)
+      and can_grow_together(moved, added)
   }
+
+  mover = layout.plantings[at]
+  loop {
+    i = try spots.find_where(spot => not is_in_the_way(added, mover.crop, spot.plot, spot.cage))
+    moved = Planting { ..mover, spot: spots[i] }
+    if layout.has_room(at, moved) { return moved }
+    _ = spots.remove(i)
+  }
+}
+
+// Shortlists the spots where the planting at this position could grow without a cage that's taken.
+fn spots_to_move_to(layout: Layout, edit openings: Openings, at: Size, taken: Cage?) -> List<Spot> {
+  proved require at < layout.plantings.size
+  claim every spot in result { is_usable(layout.field, spot, layout.plantings[at].crop) }
 
   crop = layout.plantings[at].crop
   cages = layout.cages_for(crop, without: at).filter(cage => cage is none or cage != taken)
   var spots = List<Spot>()
   for cage in cages.first_items(2) {
-    for plot in layout.plots_for(crop, cage, without: at, limit: none, (_, _) => true) {
+    invariant every spot in spots { is_usable(layout.field, spot, crop) }
+
+    prove if cage is some(used) { layout.field.cages.has(used) and crop.area <= used.area }
+    for plot in openings.shortlist(layout, crop, cage, without: at) {
       spots.push(Spot { plot, cage })
     }
   }

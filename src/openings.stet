@@ -1,0 +1,110 @@
+// Shortlists the plots that a crop could have if one of a season's plantings were dug up.
+//
+// The search for a move asks that of each planting in turn, so an answer mustn't take a pass over
+// the field. One survey finds a rival that's too close to each free plot, and digging up any other
+// planting can't open that plot. A shortlist may hold a plot that isn't safe, but has all that are.
+import ./field { Cage, Field, Plot, SquareMeters }
+import ./layout { Layout, Placed, position_among }
+import ./planting { Crop, Day }
+
+// What has been learned of one layout. It starts empty, since many searches have nothing to move.
+pub type Openings {
+  plot_positions: Map<Text, Size>,
+  surveys: Map<(Size, SquareMeters?), List<Survey>>,  // by species, and by the cage's area
+}
+
+// Sorts out the free plots that fit a crop and its cage, by their positions in the field's list.
+data Survey {
+  crop: Crop,
+  is_caged: Bool,
+  rivals: List<Placed>,
+  open: List<Size>,
+  closed_by: Map<Size, List<Size>>,  // by the position of one planting that's too close
+
+  // Of the rivals' days in flower.
+  latest_first: Day,
+  earliest_last: Day,
+}
+
+// How many rivals on each side of a plot are tried before it's shortlisted. It only affects speed.
+const neighbors = 16
+
+pub fn Openings.new() -> Openings { Openings { plot_positions: Map(), surveys: Map() } }
+
+// The best plot comes first. `without` is the position of the planting that's dug up.
+pub fn Openings.shortlist(
+  edit self,
+  layout: Layout,
+  crop: Crop,
+  cage: Cage?,
+  without: Size,
+) -> List<read Plot> {
+  claim every plot in result { layout.field.plots.has(plot) and fits(plot, crop, cage) }
+
+  plots = layout.field.plots
+  var freed: List<Size> = [@position_of(layout.field, layout.plantings[without].spot.plot)]
+
+  edit surveys = @surveys.get_or_insert((crop.species, cage?.area), [])
+  at = surveys.find_where(each => each.serves(crop)) else surveys.size
+  if at == surveys.size { surveys.push(Survey(layout, crop, cage)) }
+  survey = surveys[at]
+
+  if survey.closed_by.get(without) is some(closed) { freed.extend(closed) }
+  freed.retain(i => survey.looks_clear(layout, plots[i], without))
+
+  var shortlist = List<read Plot>()
+  for i in (survey.open + freed).sorted() {
+    if fits(plots[i], crop, cage) { shortlist.push(plots[i]) }
+  }
+
+  shortlist
+}
+
+fn Openings.position_of(edit self, field: Field, plot: Plot) -> Size {
+  if @plot_positions.is_empty() {
+    for i, each in field.plots { @plot_positions[each.name] = i }
+  }
+
+  @plot_positions.get(plot.name) else panic("a planting is on one of the field's plots")
+}
+
+fn fits(plot: Plot, crop: Crop, cage: Cage?) -> Bool {
+  crop.area <= plot.area() and plot.holds(cage)
+}
+
+fn Survey.new(layout: Layout, crop: Crop, cage: Cage?) -> Survey {
+  is_caged = cage is not none
+  rivals = layout.rivals_of(crop, is_caged)
+  var open = List<Size>(), closed_by = Map<Size, List<Size>>()
+  for i, plot in layout.field.plots {
+    if not layout.is_free(i) or not fits(plot, crop, cage) { continue }
+    match layout.find_too_close(rivals, crop, plot, is_caged) {
+      some(rival) => closed_by.get_or_insert(rival, []).push(i)
+      none => open.push(i)
+    }
+  }
+
+  days = rivals.map(rival => layout.plantings[rival.at].crop.flowering)
+  latest_first = days.map(each => each.first).max() else 1
+  earliest_last = days.map(each => each.last).min() else 365
+  Survey { crop, is_caged, rivals, open, closed_by, latest_first, earliest_last }
+}
+
+// A survey also does for its crop on other days, if those overlap every rival's. Such a crop may
+// have more rivals, so it doesn't borrow a survey with open plots, which could all be unsafe for
+// it.
+fn Survey.serves(self, crop: Crop) -> Bool {
+  crop == @crop
+    or (@open.is_empty()
+      and crop.flowering.first <= @earliest_last
+      and @latest_first <= crop.flowering.last
+      and crop == Crop { ..@crop, flowering: crop.flowering })
+}
+
+// Rules out nearly every plot that a second rival is too close to, without trying all the rivals.
+fn Survey.looks_clear(self, layout: Layout, plot: Plot, without: Size) -> Bool {
+  first = max(position_among(@rivals, plot) - neighbors, 0)
+  @rivals[first..].first_items(2 * neighbors).all(rival => {
+    rival.at == without or @crop.is_isolated(plot, @is_caged, layout.plantings[rival.at])
+  })
+}
