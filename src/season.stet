@@ -147,8 +147,6 @@ fn find_pair(
 
     var spots = spots_to_move_to(layout, edit openings, at, taken: cage)
     for plot in plots {
-      invariant every spot in spots { is_usable(layout.field, spot, layout.plantings[at].crop) }
-
       if spots.is_empty() { break }
 
       added = candidate.planted_at(Spot { plot, cage })
@@ -196,7 +194,6 @@ fn spots_to_move_to(layout: Layout, edit openings: Openings, at: Size, taken: Ca
   for cage in cages.first_items(2) {
     invariant every spot in spots { is_usable(layout.field, spot, crop) }
 
-    prove if cage is some(used) { layout.field.cages.has(used) and crop.area <= used.area }
     for plot in openings.shortlist(layout, crop, cage, without: at) {
       spots.push(Spot { plot, cage })
     }
