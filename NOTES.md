@@ -66,7 +66,9 @@ None.
 - "Germ." is the estimate for that season's first day in a season's table, and for the plan's first
   day elsewhere.
 - Names match whatever their case, their invisible characters, and the kind and number of spaces
-  between their words. Letters of different alphabets are different, however alike they look.
+  between their words. But Turkish `ı` and `İ` don't match across case. Different hyphens make
+  different names, and so do letters of different alphabets, however alike they look.
+- A control character counts as invisible in a heading, but not in a name.
 - An unknown or repeated name, overlapping plots, and a test that's dated after `--start` are
   mistakes, and the first mistake stops the run.
 - A cage can't be named `-`, since the plan prints that for a planting in the open.

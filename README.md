@@ -41,10 +41,23 @@ ignored. Two headings that match one column are a mistake.
 | cages.csv | cage, area_m2 | An insect cage, and the ground that it covers |
 | growing.csv | sample, plot, cage* | A biennial that was sown in the season before the plan. A blank or `-` means no cage |
 
-A file that's cut off inside its last number, so that 86 becomes 8, can't be noticed, and is planned
-as it stands.
+Names match whatever their case, but **Turkish `ı` and `İ` don't match across case,** so `Mısır` and
+`MISIR` are two species. **Different hyphens make different names** too, so `ON-1` is another sample if
+a word processor has changed its hyphen.
+
+A table can't be a link to a file outside its folder. That's an unreadable file, so copy it in.
+
+**These slips aren't noticed,** and the tables are planned as they stand:
+- A missing row, or a file that's cut off inside its last number, so that 86 becomes 8.
+- Rows that are hidden by ditto marks. A cell that's just `"` starts a quotation, which takes in every
+  row down to the next such mark.
+- A mistyped year, such as 1020 for 2020, unless it puts the test after `--start`.
+- A misnamed growing.csv, such as `Growing.csv` where case matters. Its plants may then be sown over.
 
 ## From one year to the next
+**Only season 1 is firm.** Each plan ranks the samples afresh, so next year's may change the later
+seasons even if nothing new is learned.
+
 **Plan at least two seasons when there are biennials.** One that's sown in the plan's last season
 leaves no room for a sample that the plan couldn't sow, even a more urgent one. So in a plan of one
 season, it may take the plot that such a sample needs the year after.
@@ -104,7 +117,9 @@ the seeds that were used off samples.csv, and plan again.
   its threshold, or that its spare seed is too little for the plants that it needs.
 - **Trend.** A sample's own rate is taken from its best result onward, and the earliest of equally
   good results counts as the best. **So a long steady record can hide a recent fall.** With 98% in
-  1990, 98% in 2020 and 90% in 2026, the fall is spread over 36 years, and not 6.
+  1990, 98% in 2020 and 90% in 2026, the fall is spread over 36 years, and not 6. **A fall between
+  tests that are close in time only counts in part,** since the rate is pulled toward the species'. So a
+  sample that went from 99% to 90% in a year may fall below its threshold well before its due date.
 - **Order.** The sample that's due first is the most urgent, and goes in the first season that has a
   spot for it. One that can wait for the season after the plan isn't due, and isn't sown even if there
   are spare plots. Planning more seasons, with `--seasons`, brings such samples in.
@@ -159,10 +174,10 @@ growing.csv are checked against those two rules on every run.
 
   The reason that's given for leaving a sample unsown is true.
 - **Retests.** A sample that isn't growing is listed exactly when its latest test is too old. It's
-  listed once, in order of urgency, with that test's date. A retest takes as many seeds as it can, up to
-  100, without taking the reserve or the sowing that's described above, or none if that's fewer
-  than 50. Taking them off a sample that isn't due leaves its due date just as it was. The table changes
-  nothing that's printed above it.
+  listed once, in order of urgency, with that test's date. A retest takes as many seeds as it can,
+  up to 100, without taking the reserve or the sowing that's described above. If that's fewer than 50,
+  it takes none. Taking them off a sample that isn't due leaves its due date just as it was. The table
+  changes nothing that's printed above it.
 
 Two more rules are proved only if a sample's estimate never rises with time, which is only tested:
 - The due date is the very first day on which the sample is below its threshold or has too little
@@ -174,7 +189,8 @@ Two more rules are proved only if a sample's estimate never rises with time, whi
 - The germination estimate that's made from the combined tests, which uses floats, and that it never
   rises. It hasn't been compared with a real bank's data.
 - That the order of the rows in tests.csv makes no difference to the rest of the plan.
-- Reading the tables, including that no name is listed twice, and working out a plot's area.
+- Reading the tables, including their headings, a sample's own flowering days, and that no name is
+  listed twice. Working out a plot's area.
 - Setting the samples in growing.csv apart, so that they aren't sown again or listed with the others,
   and that a growing.csv without mistakes is accepted.
 - Choosing the smallest plot and cage, sparing the cages, and moving an annual to make room.
@@ -193,6 +209,7 @@ estimate's range, the flowering dates and a retest's count of seeds. A failure t
 before any plan is printed.
 
 The bank with 100,000 samples takes about a second. One with 500,000 samples and 2,000 plots takes
-about 10 seconds and 750 MB. Banks with few species are the hardest to fit in, and test/few_species.py
-times 13 of them. With 30,000 samples, most take under 10 seconds. The slowest that were found
-took 15 seconds on 2,000 plots, and 40 on 5,000.
+about 10 seconds and 750 MB. Banks with few species are the hardest to fit in, above all on plots of
+mixed sizes. test/few_species.py times 13 of them, and test/mixed_plots.py 7 more. With up to 30,000
+samples and 5,000 plots, most take under 10 seconds, and the slowest that were found took 20. Twice as
+many plots can take five times as long.

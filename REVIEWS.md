@@ -60,6 +60,7 @@ checks in test/printed_plan.py, and taking away the least urgent samples never c
 season. No guard failed.
 
 ### Bugs
+Both are now fixed.
 1. **A `life_cycle` heading with an invisible character makes every biennial an annual, without
    warning.** In species.csv, put a no-break space (U+00A0) or U+200E after `life_cycle`, as pasting
    can leave. Take an overdue biennial onion, a less urgent overdue bean, one plot, and
@@ -80,8 +81,9 @@ season. No guard failed.
    stopped at 150 s.
 
 ### For the owner to decide
-The first two add to the open questions in NOTES.md. The beans here need 60 plants at 90% survival,
-and have a sigma of 25, a threshold of 85 and a reserve of 500. The plans start on 2027-03-15.
+The owner has since had 1, 2 and the headings in 3 changed, and the rest stay. The beans here need 60
+plants at 90% survival, and have a sigma of 25, a threshold of 85 and a reserve of 500. The plans start
+on 2027-03-15.
 1. **A retest of a few seeds can write off a sound sample.** A bean with 581 seeds, and 90 of 100 in
    2020, is at 83.9%. It's given a full sowing of 80 seeds, and a retest of 1. Enter the result and
    plan again, as README.md says. If that seed germinated, the sample is at 49.8%, and its planting is
@@ -115,7 +117,7 @@ could use. I also carried out season 1 of each, and compared the next year's pla
 guard failed.
 
 ### Bugs
-I found one, and it's small.
+I found one, and it's small. The owner has since kept it as a limit, which README.md gives.
 1. **Turkish names don't match across case.** With the species `Mısır` (maize), a sample whose species
    is `MISIR` should be planned, since NOTES.md says that names match whatever their case, as `Maïs`
    and `MAÏS` do. It was refused with `there's no species "MISIR"`, and so was `incir` for `İncir`. If
@@ -123,7 +125,8 @@ I found one, and it's small.
    for two species, and a sample of each flowered on the same days 2 m apart, where 300 m is needed.
 
 ### For the owner to decide
-The beans here have a sigma of 25, a threshold of 85 and plenty of seed. The plans start on 2027-03-15.
+The owner has since had 2 changed, and README.md gives the rest as limits. The beans here have a sigma
+of 25, a threshold of 85 and plenty of seed. The plans start on 2027-03-15.
 1. **A sudden fall is mostly discounted, and neither README.md nor NOTES.md says so.** A bean has 99 of
    100 on 2026-03-01, and 90 of 100 on 2027-03-01, as after a broken seal. At that rate it's below its
    threshold in May 2027, and at 58% by the next season. The plan has it due on 2028-11-02, and with
