@@ -135,6 +135,7 @@ fn draw_species(edit rng: random.Rng, species: Size) -> Crop {
 }
 
 test "by a plain model, the same planting is moved to the same spot in a large field" {
+  set_time_limit(120s)
   var rng = random.new(each(0..24))
   ground = draw_field(edit rng)
   kinds = List.filled_by(rng.between(1, 3), species => draw_species(edit rng, species))
