@@ -202,7 +202,7 @@ test/small_banks.py runs the built program on 1,000 small banks, and test/nation
 100,000 samples. Each bank is planned as all annuals, then with biennials, and then a year later with
 those growing. Both scripts check the printed plan against rules 1 to 6 in NOTES.md, and its figures,
 dates and lists against a second version of the aging model, in test/model.py. Each small bank's plans,
-and the large one's last, are made again with `--retest-after`, and checked against rules 8 to 11 too.
+and the large one's last, are made again with `--retest-after`, and checked against rules 8 to 10 too.
 
 Arithmetic and indexes that the compiler can't prove safe are checked at run time. So are an
 estimate's range, the flowering dates and a retest's count of seeds. A failure there stops the run

@@ -262,7 +262,7 @@ class Plan:
         ), self.summary
 
     def check_retests(self):
-        """Rules 2, 8, 10 and 11."""
+        """Rules 2, 8 and 10."""
         too_old = [sample for sample in self.ranked if sample.tested_on < self.oldest_allowed]
         expected = [[s.sample, s.species, str(date.fromordinal(s.tested_on))] for s in too_old]
         assert_same([row[:-1] for row in self.retests], expected)
