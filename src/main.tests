@@ -1,10 +1,29 @@
 // These tests run the real main on a simulated machine.
 import server/scenarios { CommandResult, read_file, run_command, write_file }
+import ./test_bank { File, TestBank }
 
 const example = embed "../example/"
 const example_plan: Str = embed "../test/example.txt"
 
 const two_seasons = "bank --start 2027-03-15 --seasons 2"
+
+// Plans a bank with these options, on a machine of its own.
+pub fn regrow(bank: TestBank, options: Str, start: Str = "2027-03-15") -> CommandResult {
+  var result = CommandResult {}
+  with_bank(bank, () => { result = run_command("bank --start {start} {options}") })
+  result
+}
+
+// Runs a test's commands with the bank's tables in the folder "bank".
+fn with_bank(bank: TestBank, scene: fn()) {
+  scenarios.run(main, autostart: false, files: [("bank/notes.txt", "")], () => {
+    for file in File.all {
+      if bank.has(file) { write_file("bank/{file.name}.csv", bank.text(file)) }
+    }
+
+    scene()
+  })
+}
 
 // Runs a test's commands with a copy of the example in the folder "bank".
 fn with_example(scene: fn()) {
@@ -83,87 +102,6 @@ test "each kind of mistake has its exit code, and prints no plan" with scenarios
 fn write_rows(name: Str, rows: [Str]) {
   text = read_file("bank/{name}") else panic("the example has that table")
   write_file("bank/{name}", "{text.lines()[0]}\n{rows.join("\n")}")
-}
-
-test "a sample waits if the only cage fits no plot" with scenarios {
-  with_example(() => {
-    write_rows("species.csv", ["Onion,,insects,500,95,125,85,8,100,80,15"])
-    write_rows("samples.csv", ["A,Onion,2000,500,,,", "B,Onion,2000,500,,,"])
-    write_rows("tests.csv", ["A,2026-03-01,100,88", "B,2026-03-01,100,89"])
-    write_rows("plots.csv", ["P1,0,0,4,5", "P2,6,0,4,5"])
-    write_rows("cages.csv", ["Big,500"])
-    plan = """
-      2 samples: 1 sown in time, 1 too late, 0 not due, 0 untested
-
-      Season 1, from 2027-03-15
-      Sample  Species  Plot  Cage  Germ.  Seeds  Plants  Flowers                   Due         Notes
-      A       Onion    P1    -     85.2%    147     100  2027-06-17 to 2027-07-17  2027-04-11
-
-      Season 2, from 2028-03-15
-      Sample  Species  Plot  Cage  Germ.  Seeds  Plants  Flowers                   Due         Notes
-      B       Onion    P1    -     83.4%    150     100  2028-06-17 to 2028-07-17  2027-09-09  late
-
-      Reached too late
-      Sample  Species  Germ.  Due         Limited by   Outcome
-      B       Onion    86.3%  2027-09-09  germination  sown in season 2
-
-      """
-    expect run_command("bank --start 2027-03-15 --seasons 2") == CommandResult { stdout: plan }
-  })
-}
-
-test "a caged sample gets the smallest plot that holds its cage" with scenarios {
-  with_example(() => {
-    write_rows("species.csv", ["Onion,,insects,500,95,125,85,8,100,80,15"])
-    write_rows("samples.csv", ["A,Onion,2000,500,,,", "B,Onion,2000,500,,,"])
-    write_rows("tests.csv", ["A,2026-03-01,100,88", "B,2026-03-01,100,89"])
-    write_rows("plots.csv", [
-      "P1,0,0,4,5", "P2,6,0,4,5", "P3,12,0,8,5", "P4,22,0,6,5", "P5,30,0,29.99,1",
-    ])
-    write_rows("cages.csv", ["C30,30"])
-    plan = """
-      2 samples: 2 sown in time, 0 too late, 0 not due, 0 untested
-
-      Season 1, from 2027-03-15
-      Sample  Species  Plot  Cage  Germ.  Seeds  Plants  Flowers                   Due         Notes
-      A       Onion    P1    -     85.2%    147     100  2027-06-17 to 2027-07-17  2027-04-11
-      B       Onion    P4    C30   86.3%    145     100  2027-06-17 to 2027-07-17  2027-09-09
-
-      Reached too late
-      No samples
-
-      """
-    expect run_command("bank --start 2027-03-15 --seasons 1") == CommandResult { stdout: plan }
-  })
-}
-
-test "a less urgent sample doesn't get the only plot that holds a cage" with scenarios {
-  with_example(() => {
-    write_rows("species.csv", [
-      "Onion,,insects,500,95,125,85,8,100,80,15", "Bean,,insects,0,95,125,85,25,60,80,25",
-    ])
-    write_rows("samples.csv", ["A,Onion,2000,500,,,", "B,Onion,2000,500,,,", "C,Bean,2000,500,,,"])
-    write_rows("tests.csv", ["A,2026-03-01,100,88", "B,2026-03-01,100,89", "C,2026-03-01,100,87"])
-    write_rows("plots.csv", ["P1,0,0,4,5", "P2,6,0,4,5", "P3,12,0,6,5"])
-    write_rows("cages.csv", ["C30,30"])
-    plan = """
-      3 samples: 3 sown in time, 0 too late, 0 not due, 0 untested
-
-      Season 1, from 2027-03-15
-      Sample  Species  Plot  Cage  Germ.  Seeds  Plants  Flowers                   Due         Notes
-      A       Onion    P1    -     85.2%    147     100  2027-06-17 to 2027-07-17  2027-04-11
-      B       Onion    P3    C30   86.3%    145     100  2027-06-17 to 2027-07-17  2027-09-09
-
-      Season 2, from 2028-03-15
-      Sample  Species  Plot  Cage  Germ.  Seeds  Plants  Flowers                   Due         Notes
-      C       Bean     P3    -     85.1%     89      60  2028-06-17 to 2028-07-17  2028-06-02
-
-      Reached too late
-      No samples
-
-      """
-    expect run_command("bank --start 2027-03-15 --seasons 2") == CommandResult { stdout: plan }
-  })
 }
 
 test "a few seeds don't overrule the hundreds that were tested the day before" with scenarios {
