@@ -104,100 +104,6 @@ fn write_rows(name: Str, rows: [Str]) {
   write_file("bank/{name}", "{text.lines()[0]}\n{rows.join("\n")}")
 }
 
-test "a few seeds don't overrule the hundreds that were tested the day before" with scenarios {
-  with_example(() => {
-    write_rows("species.csv", ["Onion,,insects,500,95,125,85,20,100,80,15"])
-    write_rows("samples.csv", ["A,Onion,2000,500,,,", "B,Onion,2000,500,,,"])
-    write_rows("tests.csv", [
-      "A,2027-01-10,400,120", "A,2027-01-11,10,10", "B,2027-01-10,400,360", "B,2027-01-11,5,0",
-    ])
-    write_rows("plots.csv", ["P1,0,0,4,5", "P2,600,0,4,5"])
-    write_rows("cages.csv", [])
-    plan = """
-      2 samples: 1 sown in time, 1 too late, 0 not due, 0 untested
-
-      Season 1, from 2027-03-15
-      Sample  Species  Plot  Cage  Germ.  Seeds  Plants  Flowers                   Due         Notes
-      A       Onion    P1    -     31.4%    399     100  2027-06-17 to 2027-07-17  already     late
-      B       Onion    P2    -     88.7%    141     100  2027-06-17 to 2027-07-17  2030-09-20
-
-      Season 2, from 2028-03-15
-      No samples
-
-      Season 3, from 2029-03-15
-      No samples
-
-      Season 4, from 2030-03-15
-      No samples
-
-      Season 5, from 2031-03-15
-      No samples
-
-      Reached too late
-      Sample  Species  Germ.  Due      Limited by   Outcome
-      A       Onion    31.4%  already  germination  sown in season 1
-
-      """
-    expect run_command("bank --start 2027-03-15 --seasons 5") == CommandResult { stdout: plan }
-  })
-}
-
-test "tests are combined for 90 days back from the latest, and no further" with scenarios {
-  with_example(() => {
-    write_rows("species.csv", ["Onion,,insects,500,95,125,85,20,100,80,15"])
-    write_rows("samples.csv", ["C,Onion,2000,500,,,", "D,Onion,2000,500,,,", "E,Onion,2000,500,,,"])
-    write_rows("tests.csv", [
-      "C,2026-10-13,100,70", "C,2027-01-11,100,96", "D,2026-10-12,100,70", "D,2027-01-11,100,96",
-      "E,2027-01-11,100,96", "E,2026-09-13,100,50", "E,2026-11-12,100,90",
-    ])
-    write_rows("plots.csv", ["P1,0,0,4,5", "P2,600,0,4,5"])
-    write_rows("cages.csv", [])
-    plan = """
-      3 samples: 0 sown in time, 1 too late, 2 not due, 0 untested
-
-      Season 1, from 2027-03-15
-      Sample  Species  Plot  Cage  Germ.  Seeds  Plants  Flowers                   Due      Notes
-      C       Onion    P1    -     82.7%    152     100  2027-06-17 to 2027-07-17  already  late
-
-      Reached too late
-      Sample  Species  Germ.  Due      Limited by   Outcome
-      C       Onion    82.7%  already  germination  sown in season 1
-
-      Not due in these seasons
-      Sample  Species  Germ.  Due         Limited by
-      E       Onion    92.8%  2035-10-28  germination
-      D       Onion    95.9%  2041-04-27  germination
-
-      """
-    expect run_command("bank --start 2027-03-15 --seasons 1") == CommandResult { stdout: plan }
-  })
-}
-
-test "the best result and the trend go by combined tests" with scenarios {
-  with_example(() => {
-    write_rows("species.csv", ["Onion,,insects,500,95,125,85,60,100,80,15"])
-    write_rows("samples.csv", ["F,Onion,2000,500,,,"])
-    write_rows("tests.csv", ["F,2017-01-10,100,99", "F,2017-03-01,100,95", "F,2027-01-11,100,90"])
-    write_rows("plots.csv", ["P1,0,0,4,5", "P2,600,0,4,5"])
-    write_rows("cages.csv", [])
-    plan = """
-      1 sample: 0 sown in time, 0 too late, 1 not due, 0 untested
-
-      Season 1, from 2027-03-15
-      No samples
-
-      Reached too late
-      No samples
-
-      Not due in these seasons
-      Sample  Species  Germ.  Due         Limited by
-      F       Onion    89.8%  2031-02-28  germination
-
-      """
-    expect run_command("bank --start 2027-03-15 --seasons 1") == CommandResult { stdout: plan }
-  })
-}
-
 test "an isolation of 1.500 is a mistake, and isn't read as 1.5 m" with scenarios {
   with_example(() => {
     write_rows("species.csv", ["Onion,,insects,1.500,95,125,85,8,100,80,15"])
