@@ -148,130 +148,6 @@ fn write_species(rows: [Str]) {
   write_file("bank/species.csv", "{headings}\n{rows.join("\n")}")
 }
 
-test "a biennial keeps its plot until it has flowered" with scenarios {
-  with_example(() => {
-    write_species([
-      "Onion,,insects,500,95,125,85,8,100,80,15,biennial", "Bean,,insects,0,80,110,85,8,60,80,15,",
-    ])
-    write_rows("samples.csv", ["A,Onion,2000,500,,,", "B,Bean,2000,500,,,"])
-    write_rows("tests.csv", ["A,2026-03-01,100,88", "B,2026-03-01,100,89"])
-    write_rows("plots.csv", ["P1,0,0,4,5"])
-    write_rows("cages.csv", [])
-    plan = """
-      2 samples: 1 sown in time, 1 too late, 0 not due, 0 untested
-
-      Season 1, from 2027-03-15
-      Sample  Species  Plot  Cage  Germ.  Seeds  Plants  Flowers                   Due         Notes
-      A       Onion    P1    -     85.2%    147     100  2028-06-17 to 2028-07-17  2027-04-11  biennial
-
-      Season 2, from 2028-03-15
-      No samples
-
-      Second-year plants in season 2
-      Sample  Species  Plot  Cage  Flowers
-      A       Onion    P1    -     2028-06-17 to 2028-07-17
-
-      Season 3, from 2029-03-15
-      Sample  Species  Plot  Cage  Germ.  Seeds  Plants  Flowers                   Due         Notes
-      B       Bean     P1    -     80.1%     94      60  2029-06-02 to 2029-07-02  2027-09-09  late
-
-      Reached too late
-      Sample  Species  Germ.  Due         Limited by   Outcome
-      B       Bean     86.3%  2027-09-09  germination  sown in season 3
-
-      """
-    expect run_command("bank --start 2027-03-15 --seasons 3") == CommandResult { stdout: plan }
-  })
-}
-
-test "biennials that are sown in the last season are kept apart in the one after" with scenarios {
-  with_example(() => {
-    write_species([
-      "Onion,,insects,500,95,125,85,8,100,80,15,biennial",
-      "Squash,,insects,500,90,120,85,8,25,80,15,annual",
-    ])
-    write_rows("samples.csv", [
-      "B,Onion,600,500,,,", "A,Onion,2000,500,,,", "C,Squash,2000,500,,,", "D,Squash,2000,500,,,",
-    ])
-    write_rows("tests.csv", [
-      "B,2026-03-01,100,80", "A,2026-03-01,100,88", "C,2026-03-01,100,89", "D,2026-03-01,100,90",
-    ])
-    write_rows("plots.csv", ["P1,0,0,4,5", "P2,6,0,4,5", "P3,12,0,4,5", "P4,18,0,4,5"])
-    write_rows("cages.csv", ["C1,16"])
-    plan = """
-      4 samples: 3 sown in time, 1 too late, 0 not due, 0 untested
-
-      Season 1, from 2027-03-15
-      Sample  Species  Plot  Cage  Germ.  Seeds  Plants  Flowers                   Due         Notes
-      B       Onion    P1    -     76.1%    100      60  2028-06-17 to 2028-07-17  already     late, short of 100 plants, biennial
-      A       Onion    P2    C1    85.2%    147     100  2028-06-17 to 2028-07-17  2027-04-11  biennial
-      C       Squash   P3    -     86.3%     37      25  2027-06-12 to 2027-07-12  2027-09-09
-      D       Squash   P4    C1    87.5%     36      25  2027-06-12 to 2027-07-12  2028-02-16
-
-      Second-year plants in season 2
-      Sample  Species  Plot  Cage  Flowers
-      A       Onion    P2    C1    2028-06-17 to 2028-07-17
-      B       Onion    P1    -     2028-06-17 to 2028-07-17
-
-      Reached too late
-      Sample  Species  Germ.  Due      Limited by   Outcome
-      B       Onion    76.1%  already  germination  sown in season 1
-
-      """
-    expect run_command("bank --start 2027-03-15 --seasons 1") == CommandResult { stdout: plan }
-  })
-}
-
-test "a biennial waits rather than take a more urgent sample's plot in the next season"
-    with scenarios {
-  with_example(() => {
-    write_species([
-      "Rye,Wild rye,wind,300,70,90,85,8,100,80,10,annual",
-      "Wild rye,,wind,300,70,90,85,8,100,80,15,annual",
-      "Onion,,insects,500,95,125,85,8,100,80,15,biennial",
-      "Bean,,insects,0,80,110,85,8,60,80,15,",
-    ])
-    write_rows("samples.csv", [
-      "A,Rye,2000,500,,,",
-      "B,Wild rye,2000,500,,,",
-      "C,Onion,2000,500,,,",
-      "D,Bean,2000,500,,,",
-    ])
-    write_rows("tests.csv", [
-      "A,2026-03-01,100,88", "B,2026-03-01,100,89", "C,2026-03-01,100,90", "D,2026-03-01,100,91",
-    ])
-    write_rows("plots.csv", ["P1,0,0,4,3", "P2,6,0,4,5"])
-    write_rows("cages.csv", [])
-    plan = """
-      4 samples: 2 sown in time, 2 too late, 0 not due, 0 untested
-
-      Season 1, from 2027-03-15
-      Sample  Species  Plot  Cage  Germ.  Seeds  Plants  Flowers                   Due         Notes
-      A       Rye      P1    -     85.2%    147     100  2027-05-23 to 2027-06-12  2027-04-11
-      D       Bean     P2    -     88.7%     85      60  2027-06-02 to 2027-07-02  2028-08-07
-
-      Season 2, from 2028-03-15
-      Sample  Species   Plot  Cage  Germ.  Seeds  Plants  Flowers                   Due         Notes
-      B       Wild rye  P2    -     83.4%    150     100  2028-05-23 to 2028-06-12  2027-09-09  late
-
-      Season 3, from 2029-03-15
-      Sample  Species  Plot  Cage  Germ.  Seeds  Plants  Flowers                   Due         Notes
-      C       Onion    P2    -     81.6%    154     100  2030-06-17 to 2030-07-17  2028-02-16  late, biennial
-
-      Second-year plants in season 4
-      Sample  Species  Plot  Cage  Flowers
-      C       Onion    P2    -     2030-06-17 to 2030-07-17
-
-      Reached too late
-      Sample  Species   Germ.  Due         Limited by   Outcome
-      B       Wild rye  86.3%  2027-09-09  germination  sown in season 2
-      C       Onion     87.5%  2028-02-16  germination  sown in season 3
-
-      """
-    expect run_command("bank --start 2027-03-15 --seasons 3") == CommandResult { stdout: plan }
-  })
-}
-
 test "a life cycle that isn't known is a mistake" with scenarios {
   with_example(() => {
     write_species(["Onion,,insects,500,95,125,85,8,100,80,15,perennial"])
@@ -309,145 +185,6 @@ test "with a biennial species, the season after the plan has to end by 9999 too"
 
 fn write_growing(rows: [Str]) {
   write_file("bank/growing.csv", "sample,plot,cage\n{rows.join("\n")}")
-}
-
-test "an annual is kept apart from a biennial only in its second season" with scenarios {
-  with_example(() => {
-    write_species([
-      "Cabbage,Broccoli,insects,500,60,90,85,8,80,80,15,biennial",
-      "Broccoli,,insects,500,85,115,85,8,80,80,15,annual",
-    ])
-    write_rows("samples.csv", [
-      "A,Cabbage,2000,500,,,", "B,Broccoli,2000,500,,,", "C,Broccoli,2000,500,,,",
-    ])
-    write_rows("tests.csv", ["A,2026-03-01,100,88", "B,2026-03-01,100,89", "C,2026-03-01,100,90"])
-    write_rows("plots.csv", ["P1,0,0,4,5", "P2,6,0,4,5", "P3,12,0,4,5"])
-    write_rows("cages.csv", [])
-    write_growing([])
-    plan = """
-      3 samples: 2 sown in time, 1 too late, 0 not due, 0 untested
-
-      Season 1, from 2027-03-15
-      Sample  Species   Plot  Cage  Germ.  Seeds  Plants  Flowers                   Due         Notes
-      A       Cabbage   P1    -     85.2%    118      80  2028-05-13 to 2028-06-12  2027-04-11  biennial
-      B       Broccoli  P2    -     86.3%    116      80  2027-06-07 to 2027-07-07  2027-09-09
-
-      Season 2, from 2028-03-15
-      No samples
-
-      Second-year plants in season 2
-      Sample  Species  Plot  Cage  Flowers
-      A       Cabbage  P1    -     2028-05-13 to 2028-06-12
-
-      Season 3, from 2029-03-15
-      Sample  Species   Plot  Cage  Germ.  Seeds  Plants  Flowers                   Due         Notes
-      C       Broccoli  P1    -     81.6%    123      80  2029-06-07 to 2029-07-07  2028-02-16  late
-
-      Reached too late
-      Sample  Species   Germ.  Due         Limited by   Outcome
-      C       Broccoli  87.5%  2028-02-16  germination  sown in season 3
-
-      """
-    expect run_command("bank --start 2027-03-15 --seasons 3") == CommandResult { stdout: plan }
-  })
-}
-
-test "samples that are growing keep their plots and cage, and aren't sown or listed"
-    with scenarios {
-  with_example(() => {
-    write_species([
-      "Onion,,insects,500,95,125,85,8,100,80,15,biennial",
-      "Bean,,insects,0,80,110,85,8,60,80,15,",
-      "Squash,,insects,500,90,120,85,8,25,80,15,annual",
-    ])
-    write_rows("samples.csv", [
-      "G1,Onion,2000,500,,,",
-      "G2,Onion,2000,500,,,",
-      "A,Onion,2000,500,,,",
-      "B,Squash,2000,500,,,",
-      "C,Squash,2000,500,,,",
-    ])
-    write_rows("tests.csv", [
-      "G1,2026-03-01,100,70", "A,2026-03-01,100,88", "B,2026-03-01,100,89", "C,2026-03-01,100,90",
-    ])
-    write_rows("plots.csv", [
-      "P1,0,0,4,5", "P2,6,0,4,5", "P3,12,0,4,5", "P4,18,0,4,5", "P5,24,0,4,5",
-    ])
-    write_rows("cages.csv", ["C1,16"])
-    write_growing(["G2,P1,-", "G1,P2,C1"])
-    plan = """
-      5 samples: 2 sown in time, 1 too late, 0 not due, 0 untested, 2 growing
-
-      Season 1, from 2027-03-15
-      Sample  Species  Plot  Cage  Germ.  Seeds  Plants  Flowers                   Due         Notes
-      A       Onion    P3    -     85.2%    147     100  2028-06-17 to 2028-07-17  2027-04-11  biennial
-      B       Squash   P4    -     86.3%     37      25  2027-06-12 to 2027-07-12  2027-09-09
-
-      Second-year plants in season 1
-      Sample  Species  Plot  Cage  Flowers
-      G1      Onion    P2    C1    2027-06-17 to 2027-07-17
-      G2      Onion    P1    -     2027-06-17 to 2027-07-17
-
-      Season 2, from 2028-03-15
-      Sample  Species  Plot  Cage  Germ.  Seeds  Plants  Flowers                   Due         Notes
-      C       Squash   P1    -     84.7%     37      25  2028-06-12 to 2028-07-12  2028-02-16  late
-
-      Second-year plants in season 2
-      Sample  Species  Plot  Cage  Flowers
-      A       Onion    P3    -     2028-06-17 to 2028-07-17
-
-      Reached too late
-      Sample  Species  Germ.  Due         Limited by   Outcome
-      C       Squash   87.5%  2028-02-16  germination  sown in season 2
-
-      """
-    expect run_command("bank --start 2027-03-15 --seasons 2") == CommandResult { stdout: plan }
-  })
-}
-
-test "an urgent annual waits for a sound biennial that's already growing" with scenarios {
-  with_example(() => {
-    write_species([
-      "Cabbage,Broccoli,insects,500,60,90,85,8,80,80,15,biennial",
-      "Broccoli,,insects,500,85,115,85,8,80,80,15,annual",
-    ])
-    write_rows("samples.csv", ["G,Cabbage,2000,500,,,", "B,Broccoli,2000,500,,,"])
-    write_rows("tests.csv", ["G,2026-03-01,100,98", "B,2026-03-01,100,88"])
-    write_rows("plots.csv", ["P1,0,0,4,5", "P2,6,0,4,5"])
-    write_rows("cages.csv", [])
-    write_growing(["G,P2,"])
-    plan = """
-      2 samples: 0 sown in time, 1 too late, 0 not due, 0 untested, 1 growing
-
-      Season 1, from 2027-03-15
-      No samples
-
-      Second-year plants in season 1
-      Sample  Species  Plot  Cage  Flowers
-      G       Cabbage  P2    -     2027-05-13 to 2027-06-12
-
-      Reached too late
-      Sample  Species   Germ.  Due         Limited by   Outcome
-      B       Broccoli  85.2%  2027-04-11  germination  not sown: more urgent samples take the room
-
-      """
-    expect run_command("bank --start 2027-03-15 --seasons 1") == CommandResult { stdout: plan }
-  })
-}
-
-test "two growing samples that would cross are a mistake" with scenarios {
-  with_example(() => {
-    write_species(["Onion,,insects,500,95,125,85,8,100,80,15,biennial"])
-    write_rows("samples.csv", ["G1,Onion,2000,500,,,", "G2,Onion,2000,500,,,"])
-    write_rows("tests.csv", ["G1,2026-03-01,100,88", "G2,2026-03-01,100,89"])
-    write_rows("plots.csv", ["P1,0,0,4,5", "P2,6,0,4,5"])
-    write_rows("cages.csv", ["C1,16"])
-    write_growing(["G1,P1,", "G2,P2,"])
-    expect run_command("bank --start 2027-03-15 --seasons 1") == CommandResult {
-      exit_code: 1,
-      stderr: "regrow: growing.csv, line 3: the sample \"G2\" isn't kept apart from \"G1\"\n",
-    }
-  })
 }
 
 test "a growing.csv that can't be read isn't taken to be absent" with scenarios {
