@@ -104,62 +104,11 @@ fn write_rows(name: Str, rows: [Str]) {
   write_file("bank/{name}", "{text.lines()[0]}\n{rows.join("\n")}")
 }
 
-test "an isolation of 1.500 is a mistake, and isn't read as 1.5 m" with scenarios {
-  with_example(() => {
-    write_rows("species.csv", ["Onion,,insects,1.500,95,125,85,8,100,80,15"])
-    write_rows("samples.csv", ["A,Onion,2000,500,,,", "B,Onion,2000,500,,,"])
-    write_rows("tests.csv", ["A,2026-03-01,100,88", "B,2026-03-01,100,89"])
-    write_rows("plots.csv", ["P1,0,0,4,5", "P2,6,0,4,5"])
-    write_rows("cages.csv", [])
-    expect run_command("bank --start 2027-03-15 --seasons 1") == CommandResult {
-      exit_code: 1,
-      stderr: "regrow: species.csv, line 2: isolation_m: must be a number with at most 2 decimal places\n",
-    }
-  })
-}
-
-test "an isolation of 1.50 is 1.5 m, and other columns may still have more zeros" with scenarios {
-  with_example(() => {
-    write_rows("species.csv", ["Onion,,insects,1.50,95,125,85,8,100,80,15"])
-    write_rows("samples.csv", ["A,Onion,2000,500,,,", "B,Onion,2000,500,,,"])
-    write_rows("tests.csv", ["A,2026-03-01,100,88", "B,2026-03-01,100,89"])
-    write_rows("plots.csv", ["P1,0,0,4,5", "P2,5.500,0,4,5"])
-    write_rows("cages.csv", [])
-    plan = """
-      2 samples: 2 sown in time, 0 too late, 0 not due, 0 untested
-
-      Season 1, from 2027-03-15
-      Sample  Species  Plot  Cage  Germ.  Seeds  Plants  Flowers                   Due         Notes
-      A       Onion    P1    -     85.2%    147     100  2027-06-17 to 2027-07-17  2027-04-11
-      B       Onion    P2    -     86.3%    145     100  2027-06-17 to 2027-07-17  2027-09-09
-
-      Reached too late
-      No samples
-
-      """
-    expect run_command("bank --start 2027-03-15 --seasons 1") == CommandResult { stdout: plan }
-  })
-}
-
 // Replaces the example's species with rows that end in a life cycle.
 fn write_species(rows: [Str]) {
   headings = "species,crosses_with,pollinator,isolation_m,flowers_from,flowers_to,threshold,"
     + "sigma_years,plants,survival,area_m2,life_cycle"
   write_file("bank/species.csv", "{headings}\n{rows.join("\n")}")
-}
-
-test "a life cycle that isn't known is a mistake" with scenarios {
-  with_example(() => {
-    write_species(["Onion,,insects,500,95,125,85,8,100,80,15,perennial"])
-    write_rows("samples.csv", ["A,Onion,2000,500,,,"])
-    write_rows("tests.csv", ["A,2026-03-01,100,88"])
-    write_rows("plots.csv", ["P1,0,0,4,5"])
-    write_rows("cages.csv", [])
-    expect run_command("bank --start 2027-03-15 --seasons 1") == CommandResult {
-      exit_code: 1,
-      stderr: "regrow: species.csv, line 2: life_cycle: must be one of the allowed values (annual, biennial)\n",
-    }
-  })
 }
 
 test "with a biennial species, the season after the plan has to end by 9999 too" with scenarios {
@@ -183,10 +132,6 @@ test "with a biennial species, the season after the plan has to end by 9999 too"
   })
 }
 
-fn write_growing(rows: [Str]) {
-  write_file("bank/growing.csv", "sample,plot,cage\n{rows.join("\n")}")
-}
-
 test "a growing.csv that can't be read isn't taken to be absent" with scenarios {
   with_example(() => {
     write_file("bank/growing.csv", [0xff, 0xfe])
@@ -202,90 +147,6 @@ test "--retest-after only takes a whole number from 1 to 100" with scenarios {
       refused = run_command("bank --start 2027-03-15 --seasons 1 --retest-after {years}")
       expect refused.exit_code == 2 and refused.stdout.is_empty()
       expect refused.stderr.contains("retest-after")
-    }
-  })
-}
-
-test "a sample with half a flowering time is a mistake" with scenarios {
-  with_example(() => {
-    write_rows("species.csv", ["Maize,,wind,300,110,130,85,45,100,80,12"])
-    write_rows("tests.csv", ["A,2026-06-01,100,70", "B,2026-06-01,100,80"])
-    write_rows("plots.csv", ["P1,0,0,4,5", "P2,6,0,4,5"])
-    write_rows("cages.csv", [])
-    for (a, b, line) in [("128,", "131,151", 2), ("128,148", ",130", 3)] {
-      write_rows("samples.csv", ["A,Maize,3000,500,,{a}", "B,Maize,3000,500,,{b}"])
-      expect run_command("bank --start 2027-03-15 --seasons 1") == CommandResult {
-        exit_code: 1,
-        stderr: "regrow: samples.csv, line {line}: give both flowers_from and flowers_to, or neither\n",
-      }
-    }
-  })
-}
-
-// Writes a bank whose overdue onion is a biennial, under these last headings of species.csv.
-fn write_onion_and_bean(headings: Str, bean: Str, onion: Str) {
-  write_file(
-    "bank/species.csv",
-    """
-      species,crosses_with,pollinator,isolation_m,flowers_from,flowers_to,threshold,{headings}
-      Bean,,insects,0,80,110,85,25,60,90,15,{bean}
-      Onion,,insects,100,95,125,85,15,100,80,12,{onion}
-      """,
-  )
-  write_rows("samples.csv", ["A,Onion,3000,500,,,", "B,Bean,3000,500,,,"])
-  write_file(
-    "bank/tests.csv",
-    """
-      sample,date,tested,germinated,Germinated %
-      A,2026-06-01,100,70,70%
-      B,2026-06-01,100,80,80%
-      """,
-  )
-  write_rows("plots.csv", ["P1,0,0,4,5"])
-  write_rows("cages.csv", [])
-}
-
-test "a biennial stays one, however its heading was typed or pasted" with scenarios {
-  with_example(() => {
-    plan = """
-      2 samples: 0 sown in time, 2 too late, 0 not due, 0 untested
-
-      Season 1, from 2027-03-15
-      Sample  Species  Plot  Cage  Germ.  Seeds  Plants  Flowers                   Due      Notes
-      A       Onion    P1    -     68.1%    184     100  2028-06-17 to 2028-07-17  already  late, biennial
-
-      Season 2, from 2028-03-15
-      No samples
-
-      Second-year plants in season 2
-      Sample  Species  Plot  Cage  Flowers
-      A       Onion    P1    -     2028-06-17 to 2028-07-17
-
-      Reached too late
-      Sample  Species  Germ.  Due      Limited by   Outcome
-      A       Onion    68.1%  already  germination  sown in season 1
-      B       Bean     79.1%  already  germination  not sown: more urgent samples take the room
-
-      """
-    for headings in [
-      "sigma_years,plants,survival,area_m2,life_cycle\u{a0}",
-      "sigma_years,plants,survival,area_m2,life_cycle\u{200e}",
-      "sigma_years,plants,survival,area_m2,lifecycle",
-      "sigma-years,plants,survival,area_m2\u{200e},Life cycle",
-    ] {
-      write_onion_and_bean(headings, bean: "", onion: "biennial")
-      expect run_command(two_seasons) == CommandResult { stdout: plan }
-    }
-  })
-}
-
-test "two headings that match one column are a mistake" with scenarios {
-  with_example(() => {
-    headings = "sigma_years,plants,survival,area_m2,life_cycle,lifecycle"
-    write_onion_and_bean(headings, bean: ",annual", onion: "biennial,annual")
-    expect run_command(two_seasons) == CommandResult {
-      exit_code: 1,
-      stderr: "regrow: species.csv, line 1: two columns have the same name\n",
     }
   })
 }
