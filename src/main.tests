@@ -1,7 +1,7 @@
 // These tests run the real main on a simulated machine. They cover the example, the options and the
 // exit codes, and those in end_to_end/ cover the plan, a subject at a time.
 import server/scenarios { CommandResult, run_command, write_file }
-import ./test_bank { File, TestBank, TestSpecies, biennial_onion, sample }
+import ./test_bank { File, TestBank, TestSpecies, beds, biennial_onion, sample }
 
 // Plans a bank with these options, on a machine of its own.
 pub fn regrow(bank: TestBank, options: Str, start: Str = "2027-03-15") -> CommandResult {
@@ -124,4 +124,35 @@ test "with a biennial species, the season after the plan has to end by 9999 too"
 
   unused = TestSpecies { ..biennial, name: "Unused" }
   expect regrow(TestBank { ..bank, species: [annual, unused] }, "--seasons 2", start) == too_long
+}
+
+test "a biennial species with no samples still needs the season after the plan" with scenarios {
+  bank = TestBank {
+    species: [
+      TestSpecies { name: "Bean", isolation_m: "0", sigma_years: 25.0 },
+      TestSpecies { ..biennial_onion, isolation_m: "100" },
+    ],
+    samples: [sample("A", 99, "9997-03-01")],
+    plots: beds(1),
+  }
+
+  plan = """
+    1 sample: 0 sown in time, 0 too late, 1 not due, 0 untested
+
+    Season 1, from 9997-03-15
+    No samples
+
+    Reached too late
+    No samples
+
+    Not due in these seasons
+    Sample  Species  Germ.  Due         Limited by
+    A       Bean     99.0%  after 9999  germination
+
+    """
+  expect regrow(bank, "--seasons 1", start: "9997-03-15") == CommandResult { stdout: plan }
+  expect regrow(bank, "--seasons 2", start: "9997-03-15") == CommandResult {
+    exit_code: 2,
+    stderr: "regrow: the seasons run past the year 9999 (see --help)\n",
+  }
 }

@@ -1,4 +1,4 @@
-// How a sample's tests decide its germination and its due date.
+// How a sample's tests and seeds decide its germination and its due date.
 import server/scenarios { CommandResult }
 import /src/main { regrow }
 import /src/test_bank { TestBank, TestSpecies, beds, onion, sample }
@@ -96,6 +96,46 @@ test "the best result and the trend go by combined tests" with scenarios {
     Not due in these seasons
     Sample  Species  Germ.  Due         Limited by
     F       Onion    89.8%  2031-02-28  germination
+
+    """
+  expect regrow(bank, "--seasons 1") == CommandResult { stdout: plan }
+}
+
+test "the plan says what runs out first, and why a sample isn't sown" with scenarios {
+  bank = TestBank {
+    species: [
+      TestSpecies { name: "Bean", isolation_m: "0", sigma_years: 25.0 },
+      TestSpecies { name: "Melon", isolation_m: "100", area_m2: 20.01 },
+    ],
+    samples: [
+      sample("A", 80, seeds: 500),
+      sample("B", 70, species: "Melon"),
+      sample("C", 97, seeds: 600),
+      sample("D", 97, seeds: 635),
+      sample("U"),
+    ],
+  }
+
+  plan = """
+    5 samples: 0 sown in time, 3 too late, 1 not due, 1 untested
+
+    Season 1, from 2027-03-15
+    Sample  Species  Plot  Cage  Germ.  Seeds  Plants  Flowers                   Due      Notes
+    C       Bean     P1    -     96.7%    100      77  2027-06-17 to 2027-07-17  already  late, short of 100 plants
+
+    Reached too late
+    Sample  Species  Germ.  Due      Limited by   Outcome
+    B       Melon    65.3%  already  germination  not sown: no plot is large enough
+    A       Bean     78.8%  already  germination  not sown: no seed above the reserve
+    C       Bean     96.7%  already  seed count   sown in season 1
+
+    Not due in these seasons
+    Sample  Species  Germ.  Due         Limited by
+    D       Bean     96.7%  2037-01-10  seed count
+
+    Untested, and so not planned
+    Sample  Species
+    U       Bean
 
     """
   expect regrow(bank, "--seasons 1") == CommandResult { stdout: plan }

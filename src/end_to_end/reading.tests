@@ -2,7 +2,7 @@
 import server/scenarios { CommandResult }
 import /src/main { regrow }
 import /src/test_bank {
-  TestBank, TestSample, TestSpecies, bean, beds, biennial_onion, onion, sample,
+  File, TestBank, TestSample, TestSpecies, bean, beds, biennial_onion, onion, sample,
 }
 
 test "an isolation of 1.500 is a mistake, and isn't read as 1.5 m" with scenarios {
@@ -126,5 +126,63 @@ test "two headings that match one column are a mistake" with scenarios {
   expect regrow(onion_and_bean.with_text(:species, species), "--seasons 2") == CommandResult {
     exit_code: 1,
     stderr: "regrow: species.csv, line 1: two columns have the same name\n",
+  }
+}
+
+const wild_rye = TestBank {
+  species: [
+    TestSpecies { name: "Wild rye", pollinator: "wind", isolation_m: "100", sigma_years: 20.0 },
+  ],
+  samples: [sample("WR-1", 90)],
+  plots: beds(1),
+}
+
+test "a spreadsheet's untidy export is planned, with each name as it was first listed"
+    with scenarios {
+  samples = "\u{feff}sample,notes,species,seeds,reserve,threshold,flowers_from,flowers_to,notes\r\n"
+    + ",,,,,,,,\r\n"
+    + "WR-1,\"cold room, shelf 2\",WILD\u{a0} RYE\u{200e},2000,500,,,,gift\r\n"
+  bank = wild_rye
+    .with_text(:samples, samples)
+    .with_text(:tests, "{File.tests.headings}\nwr-1,2026-03-01,100,90\n")
+
+  plan = """
+    1 sample: 1 sown in time, 0 too late, 0 not due, 0 untested
+
+    Season 1, from 2027-03-15
+    Sample  Species   Plot  Cage  Germ.  Seeds  Plants  Flowers                   Due         Notes
+    WR-1    Wild rye  P1    -     89.0%    141     100  2027-06-17 to 2027-07-17  2031-01-27
+
+    Season 2, from 2028-03-15
+    No samples
+
+    Season 3, from 2029-03-15
+    No samples
+
+    Season 4, from 2030-03-15
+    No samples
+
+    Season 5, from 2031-03-15
+    No samples
+
+    Reached too late
+    No samples
+
+    """
+  expect regrow(bank, "") == CommandResult { stdout: plan }
+}
+
+test "plots may touch but not overlap, and a heading's line break counts as a line" with scenarios {
+  plots = """
+    plot,"Soil
+    type",x_m,y_m,width_m,length_m
+    P1,clay,0,0,4,5
+    P2,loam,4,0,4,5
+    P3,sand,7.99,4.99,4,5
+
+    """
+  expect regrow(wild_rye.with_text(:plots, plots), "--seasons 1") == CommandResult {
+    exit_code: 1,
+    stderr: "regrow: plots.csv, line 5: the plot \"P3\" overlaps \"P2\"\n",
   }
 }

@@ -80,3 +80,88 @@ test "a less urgent sample doesn't get the only plot that holds a cage" with sce
     """
   expect regrow(bank, "--seasons 2") == CommandResult { stdout: plan }
 }
+
+// A squash in the middle is too close to either end, but the ends are far enough apart.
+const squash = TestSpecies { name: "Squash", isolation_m: "100" }
+const three_in_a_row: List<Text> = ["Middle,60,0,4,5", "West,0,0,4,5", "East,120,0,4,5"]
+
+test "a sample is moved over to make room for its rival" with scenarios {
+  bank = TestBank { species: [squash], plots: three_in_a_row }
+
+  plan = """
+    2 samples: 2 sown in time, 0 too late, 0 not due, 0 untested
+
+    Season 1, from 2027-03-15
+    Sample  Species  Plot  Cage  Germ.  Seeds  Plants  Flowers                   Due         Notes
+    A       Squash   East  -     85.2%    147     100  2027-06-17 to 2027-07-17  2027-04-11
+    B       Squash   West  -     86.3%    145     100  2027-06-17 to 2027-07-17  2027-09-09
+
+    Reached too late
+    No samples
+
+    """
+  expect regrow(bank, "--seasons 1") == CommandResult { stdout: plan }
+}
+
+test "a sample isn't moved over once the season has turned another away" with scenarios {
+  bank = TestBank {
+    species: [squash, TestSpecies { name: "Gourd", crosses_with: "Squash", isolation_m: "500" }],
+    samples: [sample("A", 87), sample("B", 88, species: "Gourd"), sample("C", 89)],
+    plots: three_in_a_row,
+  }
+
+  plan = """
+    3 samples: 0 sown in time, 3 too late, 0 not due, 0 untested
+
+    Season 1, from 2027-03-15
+    Sample  Species  Plot    Cage  Germ.  Seeds  Plants  Flowers                   Due      Notes
+    A       Squash   Middle  -     84.0%    149     100  2027-06-17 to 2027-07-17  already  late
+
+    Reached too late
+    Sample  Species  Germ.  Due         Limited by   Outcome
+    A       Squash   84.0%  already     germination  sown in season 1
+    B       Gourd    85.2%  2027-04-11  germination  not sown: more urgent samples take the room
+    C       Squash   86.3%  2027-09-09  germination  not sown: more urgent samples take the room
+
+    """
+  expect regrow(bank, "--seasons 1") == CommandResult { stdout: plan }
+}
+
+test "crossing isn't passed along, and a cage doesn't stop the wind" with scenarios {
+  weedy = TestSpecies { name: "Weedy rye", pollinator: "wind", isolation_m: "300" }
+  bank = TestBank {
+    species: [
+      TestSpecies { ..weedy, name: "Rye", crosses_with: "Wild rye" },
+      TestSpecies { ..weedy, name: "Wild rye", crosses_with: "Weedy rye" },
+      weedy,
+    ],
+    samples: [
+      sample("A", 85),
+      sample("B", 86, species: "Wild rye"),
+      sample("C", 87, species: "Weedy rye"),
+      sample("D", 88, flowers: "125,150"),
+      sample("E", 89, flowers: "126,150"),
+    ],
+    plots: beds(5),
+    cages: ["C1,16"],
+  }
+
+  plan = """
+    5 samples: 1 sown in time, 4 too late, 0 not due, 0 untested
+
+    Season 1, from 2027-03-15
+    Sample  Species    Plot  Cage  Germ.  Seeds  Plants  Flowers                   Due         Notes
+    A       Rye        P1    -     81.7%    153     100  2027-06-17 to 2027-07-17  already     late
+    C       Weedy rye  P2    -     84.0%    149     100  2027-06-17 to 2027-07-17  already     late
+    E       Rye        P3    -     86.3%    145     100  2027-07-18 to 2027-08-11  2027-09-09
+
+    Reached too late
+    Sample  Species    Germ.  Due         Limited by   Outcome
+    A       Rye        81.7%  already     germination  sown in season 1
+    B       Wild rye   82.9%  already     germination  not sown: more urgent samples take the room
+    C       Weedy rye  84.0%  already     germination  sown in season 1
+    D       Rye        85.2%  2027-04-11  germination  not sown: more urgent samples take the room
+
+    """
+  expect regrow(bank, "--seasons 1") == CommandResult { stdout: plan }
+}
