@@ -1,38 +1,46 @@
 import unicode
 import ./fixtures { start }
-import ./tables { BadInput }
 import ./plan
+import ./tables { BadInput }
+import ./test_bank { File, TestBank, TestSpecies, sample }
 
-table File | text: Str {
-  species  | "species,crosses_with,pollinator,isolation_m,flowers_from,flowers_to,threshold,sigma_years,plants,survival,area_m2\nOnion, shallot; ,insects,400.5,60,90,85,10,100,80,20\nShallot,,wind,0,1,365,70,2.5,50,100,0.5\n"
-  samples  | "\u{feff}Sample, Species,seeds,reserve,threshold,flowers_from,flowers_to,donor\r\nA1,ONION,900,500,,,,Ann\r\n,,,,,,,\r\nA2,onion,10,500,60,70,95,Bo\r\n"
-  tests    | "sample,date,tested,germinated\na2,2027-03-01,50,45\n"
-  plots    | "plot,x_m,y_m,width_m,length_m\nnorth,-5,0,10,2.5\n"
-  cages    | "cage,area_m2\nC1,20\n"
-}
-
-// Loads the files above, with another text in place of one.
-fn load_with(changed: File, text: Str) -> Bank {
-  all = File.all.map(file => Table {
-    file: file.name,
-    text: if file == changed { text } else { file.text },
-  })
-
-  load(
-    Tables { species: all[0], samples: all[1], tests: all[2], plots: all[3], cages: all[4] },
-    start,
-  )
-}
-
-fn mistake_in(file: File, text: Str) -> Text {
-  _ = load_with(file, text) catch e { return e.describe() }
-  "no mistake"
-}
-
-fn mistake_after(file: File, row: Str) -> Text { mistake_in(file, file.text + row) }
+// Its tables have the stray spaces, capitals and blank rows that a spreadsheet leaves.
+pub const untidy = TestBank {
+  species: [
+    TestSpecies {
+      name: "Onion",
+      crosses_with: " shallot; ",
+      isolation_m: "400.5",
+      flowers: "60,90",
+      sigma_years: 10.0,
+      area_m2: 20.0,
+    },
+    TestSpecies {
+      name: "Shallot",
+      pollinator: "wind",
+      isolation_m: "0",
+      flowers: "1,365",
+      threshold: 70,
+      sigma_years: 2.5,
+      plants: 50,
+      survival: 100,
+      area_m2: 0.5,
+    },
+  ],
+  samples: [],
+  tests: ["a2,2027-03-01,50,45"],
+  plots: ["north,-5,0,10,2.5"],
+  cages: ["C1,20"],
+}.with_text(
+  :samples,
+  "\u{feff}Sample, Species,seeds,reserve,threshold,flowers_from,flowers_to,donor\r\n"
+    + "A1,ONION,900,500,,,,Ann\r\n"
+    + ",,,,,,,\r\n"
+    + "A2,onion,10,500,60,70,95,Bo\r\n",
+)
 
 test "a sample takes its species' values, unless it has its own" {
-  bank = load_with(:cages, "cage,area_m2")
+  bank = untidy.with_text(:cages, "cage,area_m2").loaded()
   expect bank.samples[0] == Sample {
     name: "A1",
     species: "Onion",
@@ -51,81 +59,88 @@ test "a sample takes its species' values, unless it has its own" {
 }
 
 test "names have to be known, and to be listed once" {
-  expect mistake_after(:species, "Leek,Onoin,insects,1,1,1,1,1,1,1,1")
+  expect untidy.with_more(:species, "Leek,Onoin,insects,1,1,1,1,1,1,1,1").mistake()
     == `species, line 4: there's no species "Onoin"`
-  expect mistake_after(:samples, "A3,leek,1,1,,,,") == `samples, line 5: there's no species "leek"`
-  expect mistake_after(:samples, "a1,onion,1,1,,,,")
+  expect untidy.with_more(:samples, "A3,leek,1,1,,,,").mistake()
+    == `samples, line 5: there's no species "leek"`
+  expect untidy.with_more(:samples, "a1,onion,1,1,,,,").mistake()
     == `samples, line 5: the sample "a1" is listed twice`
-  expect mistake_after(:tests, "A3,2020-01-01,1,1") == `tests, line 3: there's no sample "A3"`
-  expect mistake_after(:plots, "North,50,50,1,1")
+  expect untidy.with_more(:tests, "A3,2020-01-01,1,1").mistake()
+    == `tests, line 3: there's no sample "A3"`
+  expect untidy.with_more(:plots, "North,50,50,1,1").mistake()
     == `plots, line 3: the plot "North" is listed twice`
-  expect mistake_after(:cages, " ,5") == "cages, line 3: the cage has no name"
+  expect untidy.with_more(:cages, " ,5").mistake() == "cages, line 3: the cage has no name"
 }
 
 test "values that contradict each other are refused" {
-  expect mistake_after(:samples, "A3,onion,1,1,,91,90,")
+  expect untidy.with_more(:samples, "A3,onion,1,1,,91,90,").mistake()
     == "samples, line 5: flowering ends on day 90, before it starts on day 91"
-  expect mistake_after(:tests, "A1,2020-01-01,0,0") == "tests, line 3: no seeds were tested"
-  expect mistake_after(:tests, "A1,2020-01-01,5,6")
+  expect untidy.with_more(:tests, "A1,2020-01-01,0,0").mistake()
+    == "tests, line 3: no seeds were tested"
+  expect untidy.with_more(:tests, "A1,2020-01-01,5,6").mistake()
     == "tests, line 3: more seeds germinated than were tested"
-  expect mistake_after(:tests, "A1,2027-03-02,5,5")
+  expect untidy.with_more(:tests, "A1,2027-03-02,5,5").mistake()
     == "tests, line 3: the test is dated after the plan's start, 2027-03-01"
-  expect mistake_after(:plots, "south,4,2,5,5")
+  expect untidy.with_more(:plots, "south,4,2,5,5").mistake()
     == `plots, line 3: the plot "south" overlaps "north"`
 }
 
 test "a missing column or a bad cell is named" {
-  expect mistake_in(:cages, "cage,size") == "cages, line 1: the column area_m2 is missing"
-  expect mistake_in(:cages, "") == "cages, line 1: the column cage is missing"
-  expect mistake_after(:cages, "C2")
+  expect untidy.with_text(:cages, "cage,size").mistake()
+    == "cages, line 1: the column area_m2 is missing"
+  expect untidy.with_text(:cages, "").mistake() == "cages, line 1: the column cage is missing"
+  expect untidy.with_more(:cages, "C2").mistake()
     == "cages, line 3: a row has a different number of cells than the header"
-  expect mistake_after(:cages, "C2,0") == "cages, line 3: area_m2: must be more than 0"
-  expect mistake_after(:plots, "C2,0.001,0,1,1")
+  expect untidy.with_more(:cages, "C2,0").mistake() == "cages, line 3: area_m2: must be more than 0"
+  expect untidy.with_more(:plots, "C2,0.001,0,1,1").mistake()
     == "plots, line 3: x_m: must be a number with at most 2 decimal places"
-  expect mistake_after(:plots, "C2,0,0,0,1")
+  expect untidy.with_more(:plots, "C2,0,0,0,1").mistake()
     == "plots, line 3: width_m: must be more than 0 and at most 10000000"
-  expect mistake_after(:samples, "A3,onion,-1,1,,,,")
+  expect untidy.with_more(:samples, "A3,onion,-1,1,,,,").mistake()
     == "samples, line 5: seeds: must be 0 to 1000000000"
-  expect mistake_after(:samples, "A3,onion,1,,,,,")
+  expect untidy.with_more(:samples, "A3,onion,1,,,,,").mistake()
     == "samples, line 5: reserve: is empty, but must be a whole number"
-  expect mistake_after(:species, "Leek,,bees,1,1,1,1,1,1,1,1")
+  expect untidy.with_more(:species, "Leek,,bees,1,1,1,1,1,1,1,1").mistake()
     == "species, line 4: pollinator: must be one of the allowed values (insects, wind)"
-  expect mistake_after(:species, "Leek,,wind,1,1,1,1,NaN,1,1,1")
+  expect untidy.with_more(:species, "Leek,,wind,1,1,1,1,NaN,1,1,1").mistake()
     == "species, line 4: sigma_years: must be 0.1 to 1000.0"
-  expect mistake_after(:species, "Leek,,wind,1,1,1,1,0,1,1,1")
+  expect untidy.with_more(:species, "Leek,,wind,1,1,1,1,0,1,1,1").mistake()
     == "species, line 4: sigma_years: must be 0.1 to 1000.0"
-  expect mistake_after(:tests, "A1,2020-02-30,5,5")
+  expect untidy.with_more(:tests, "A1,2020-02-30,5,5").mistake()
     == "tests, line 3: date: must be a date, such as 2026-01-02"
 }
 
+type RequiredFile = File where it is not :growing
+
 test "damaged input is refused or planned, and never crashes" (
-  file: File,
+  file: RequiredFile,
   position: u16,
   new_byte: u8?,
 ) {
-  var damaged = copy file.text.bytes
+  var damaged = copy untidy.text(file).bytes
   at = Int(position) % damaged.size
   if new_byte is some(byte) { damaged[at] = byte } else { damaged.truncate(at) }
-  bank = load_with(file, damaged.utf8_lossy()) catch _ { return }
+  bank = untidy.with_text(file, damaged.utf8_lossy()).loaded() catch _ { return }
   _ = plan.make_plan(bank, fixtures.three_seasons())
 }
 
 test "a cage can't have the name that the plan prints for no cage" {
-  expect mistake_after(:cages, each("-,5", " - ,5"))
+  expect untidy.with_more(:cages, each("-,5", " - ,5")).mistake()
     == `cages, line 3: a cage can't be named "-", which means no cage in the plan`
-  expect mistake_after(:cages, "-1,5") == "no mistake"
+  expect untidy.with_more(:cages, "-1,5").mistake() == "no mistake"
 }
 
 test "what can't be seen doesn't make a name another name" {
-  expect mistake_after(:samples, "A1\u{200e},onion,900,500,,,,")
+  expect untidy.with_more(:samples, "A1\u{200e},onion,900,500,,,,").mistake()
     == "samples, line 5: the sample \"A1\u{200e}\" is listed twice"
-  expect mistake_after(:plots, "north\u{200b},50,50,1,1")
+  expect untidy.with_more(:plots, "north\u{200b},50,50,1,1").mistake()
     == "plots, line 3: the plot \"north\u{200b}\" is listed twice"
-  expect mistake_after(:cages, each("-\u{a0},5", "\u{200e}-,5"))
+  expect untidy.with_more(:cages, each("-\u{a0},5", "\u{200e}-,5")).mistake()
     == `cages, line 3: a cage can't be named "-", which means no cage in the plan`
-  expect mistake_after(:cages, "\u{200e},5") == "cages, line 3: the cage has no name"
-  expect mistake_after(:species, "Leek,Onion;\u{a0},wind,1,1,1,1,1,1,1,1") == "no mistake"
-  expect mistake_after(:tests, "\u{feff}A1,2020-01-01,5,5") == "no mistake"
+  expect untidy.with_more(:cages, "\u{200e},5").mistake() == "cages, line 3: the cage has no name"
+  expect untidy.with_more(:species, "Leek,Onion;\u{a0},wind,1,1,1,1,1,1,1,1").mistake()
+    == "no mistake"
+  expect untidy.with_more(:tests, "\u{feff}A1,2020-01-01,5,5").mistake() == "no mistake"
 }
 
 // What a name may be made of, once it has been typed or pasted.
@@ -162,10 +177,10 @@ fn with_names(file: File, a: Text, b: Text) -> Text {
     :samples => [",onion,1,1,,,,", ",onion,1,1,,,,"]
     :plots => [",50,50,1,1", ",60,60,1,1"]
     :cages => [",5", ",5"]
-    :tests => panic("a test has no name of its own")
+    :tests | :growing => panic("its rows have no names of their own")
   }
 
-  "{file.text}{a}{rest[0]}\n{b}{rest[1]}\n"
+  "{untidy.text(file)}{a}{rest[0]}\n{b}{rest[1]}\n"
 }
 
 test "two names are accepted exactly when a reader of the plan can tell what each one means" (
@@ -177,11 +192,12 @@ test "two names are accepted exactly when a reader of the plan can tell what eac
   b = text_of(second)
   is_clear = as_seen(a) != as_seen(b)
     and [a, b].all(name => as_seen(name) != "" and (file != :cages or as_seen(name) != no_cage))
-  expect (mistake_in(file, with_names(file, a, b)) == "no mistake") == is_clear
+  expect (untidy.with_text(file, with_names(file, a, b)).mistake() == "no mistake") == is_clear
 }
 
 test "columns that aren't needed are ignored, even if they have the same heading" {
-  bank = load_with(:cages, "notes,cage,area_m2,{each("notes", "Notes")}\nold,C1,20,torn")
+  bank =
+    untidy.with_text(:cages, "notes,cage,area_m2,{each("notes", "Notes")}\nold,C1,20,torn").loaded()
   expect bank.field.cages == [Cage { name: "C1", area: 20 }]
 }
 
@@ -210,22 +226,24 @@ fn with_columns(text: Str, before: [Heading], after: [Heading]) -> Text {
 }
 
 test "other columns never change the bank" (before: List<Heading>, after: List<Heading>) {
-  file = each(File.all)
-  expect load_with(file, with_columns(file.text, before, after)) == load_with(file, file.text)
+  file = each(File.all.filter(each => untidy.has(each)))
+  expect untidy.with_text(file, with_columns(untidy.text(file), before, after)).loaded()
+    == untidy.loaded()
 }
 
 test "other columns never hide a mistake, or move it from its line" (others: List<Heading>) {
   line = 3 + others.count(heading => heading is :wrapped)
-  expect mistake_in(:cages, with_columns("cage,area_m2\nC1,5\nC2,0", others, []))
+  expect untidy.with_text(:cages, with_columns("cage,area_m2\nC1,5\nC2,0", others, [])).mistake()
     == "cages, line {line}: area_m2: must be more than 0"
 
   twice = each("area_m2", " Area_M2")
-  expect mistake_in(:cages, with_columns("cage,area_m2,{twice}\nC1,5,6", others, []))
+  expect untidy.with_text(:cages, with_columns("cage,area_m2,{twice}\nC1,5,6", others, []))
+      .mistake()
     == "cages, line 1: two columns have the same name"
 }
 
 test "the first mistake is the one that's named, even below blank lines" {
-  expect mistake_in(:cages, "\r\n\ncage,area_m2,notes\r\nC1,0,\nC2,5,6\" wide")
+  expect untidy.with_text(:cages, "\r\n\ncage,area_m2,notes\r\nC1,0,\nC2,5,6\" wide").mistake()
     == "cages, line 4: area_m2: must be more than 0"
 }
 
@@ -242,98 +260,89 @@ test "an isolation is read as it's written, unless it has over two digits after 
   fraction = digits.map(digit => "{digit}").join("") + "0".repeat(zeros)
   number = if whole is some(meters) { "{meters}.{fraction}" } else { ".{fraction}" }
   cell = each(number, " {number} ", "\"{number}\"", "+{number}")
-  text = with_columns(File.species.text, [:notes], [])
+  text = with_columns(untidy.text(:species), [:notes], [])
     .replace("isolation_m", " Isolation_M")
     .replace("400.5", cell)
 
   if fraction.size > 2 or number == "." {
-    expect mistake_in(:species, text)
+    expect untidy.with_text(:species, text).mistake()
       == "species, line 2: isolation_m: must be a number with at most 2 decimal places"
   } else {
-    expect load_with(:species, text).samples[0].crop.isolation.units
+    expect untidy.with_text(:species, text).loaded().samples[0].crop.isolation.units
       == "{whole else 0}{fraction.pad_end(2, '0')}".to_int()
   }
 }
 
 test "an isolation with too many digits is named before any mistake below it" {
-  expect mistake_after(:species, "Leek,,wind,1.500,1,1,1,1,1,1,1\nKale,,bees,1,1,1,1,1,1,1,1")
+  expect untidy.with_more(:species, "Leek,,wind,1.500,1,1,1,1,1,1,1\nKale,,bees,1,1,1,1,1,1,1,1")
+      .mistake()
     == "species, line 4: isolation_m: must be a number with at most 2 decimal places"
 }
 
 test "other columns may have any number of zeros after their point" {
-  expect mistake_after(:species, "Leek,,wind,1,1,1,1,1.500,1,1,1.50000") == "no mistake"
-  expect mistake_after(:plots, "south,50.000,50.000,1.500,1.500") == "no mistake"
-  expect mistake_after(:cages, "C2,1.50000") == "no mistake"
+  expect untidy.with_more(:species, "Leek,,wind,1,1,1,1,1.500,1,1,1.50000").mistake()
+    == "no mistake"
+  expect untidy.with_more(:plots, "south,50.000,50.000,1.500,1.500").mistake() == "no mistake"
+  expect untidy.with_more(:cages, "C2,1.50000").mistake() == "no mistake"
 }
 
 // Gives the onion this cell, under this heading, in a last column.
-fn with_life_cycle(heading: Str, cell: Str) -> Text {
-  [header, onion, shallot] = File.species.text.lines() else panic("there are two species")
-  "{header},{heading}\n{onion},{cell}\n{shallot},{",".repeat(heading.count(","))}\n"
+pub fn with_life_cycle(heading: Str, cell: Str) -> TestBank {
+  [header, onion, shallot] = untidy.text(:species).lines() else panic("there are two species")
+  blanks = ",".repeat(heading.count(","))
+  untidy.with_text(:species, "{header},{heading}\n{onion},{cell}\n{shallot},{blanks}\n")
 }
 
 test "a species is annual unless its life cycle says biennial" {
   heading = each("life_cycle", " Life_Cycle")
-  bank = load_with(:species, with_life_cycle(heading, each("biennial", " biennial ")))
+  bank = with_life_cycle(heading, each("biennial", " biennial ")).loaded()
   expect bank.has_biennial_species and bank.samples.all(each => each.crop.life_cycle is :biennial)
 
-  expect load_with(:species, with_life_cycle(heading, each("annual", "", " ")))
-    == load_with(:species, File.species.text)
+  expect with_life_cycle(heading, each("annual", "", " ")).loaded() == untidy.loaded()
 }
 
 test "any other life cycle is a mistake, and so is a second column for it" {
-  expect mistake_in(
-    :species,
-    with_life_cycle("life_cycle", each("perennial", "Biennial", "-", "1")),
-  ) == "species, line 2: life_cycle: must be one of the allowed values (annual, biennial)"
-  expect mistake_in(:species, with_life_cycle("life_cycle,life_cycle", "annual,biennial"))
+  expect with_life_cycle("life_cycle", each("perennial", "Biennial", "-", "1")).mistake()
+    == "species, line 2: life_cycle: must be one of the allowed values (annual, biennial)"
+  expect with_life_cycle("life_cycle,life_cycle", "annual,biennial").mistake()
     == "species, line 1: two columns have the same name"
 }
 
-// Loads this growing.csv for a bank whose leeks and beets need 20 m², and 100 m between them.
-fn bank_growing(text: Str) -> Bank {
-  all = Tables {
-    species: Table {
-      file: "species",
-      text: """
-        {File.species.text.lines()[0]},life_cycle
-        Leek,,insects,100,60,90,85,10,100,80,20,biennial
-        Beet,,wind,100,60,90,85,10,100,80,20,biennial
-        Bean,,insects,0,60,90,85,10,100,80,20,
-        """,
-    },
-    samples: Table {
-      file: "samples",
-      text: """
-        sample,species,seeds,reserve,threshold,flowers_from,flowers_to
-        L1,Leek,9,0,,,
-        L2,Leek,9,0,,,
-        Later,Leek,9,0,,91,99
-        B1,Beet,9,0,,,
-        B2,Beet,9,0,,,
-        Annual,Bean,9,0,,,
-        """,
-    },
-    tests: Table { file: "tests", text: "sample,date,tested,germinated" },
-    plots: Table {
-      file: "plots",
-      text: "plot,x_m,y_m,width_m,length_m\nP1,0,0,4,5\nNear,103.99,0,4,9\nFar,-104,0,4,5\nTiny,0,9,1,19.99",
-    },
-    cages: Table { file: "cages", text: "cage,area_m2\nLarge,20.0001\nC1,20\nSmall,19.9999" },
-    growing: Table { file: "growing", text },
-  }
-
-  load(all, start)
+const leek = TestSpecies {
+  name: "Leek",
+  isolation_m: "100",
+  flowers: "60,90",
+  sigma_years: 10.0,
+  area_m2: 20.0,
+  life_cycle: "biennial",
 }
 
-fn mistake_growing(rows: Str) -> Text {
-  _ = bank_growing("sample,plot,cage\n{rows}") catch e { return e.describe() }
-  "no mistake"
+// Its leeks and beets need 20 m², and 100 m between them.
+pub const leeks_and_beets = TestBank {
+  species: [
+    leek,
+    TestSpecies { ..leek, name: "Beet", pollinator: "wind" },
+    TestSpecies { ..leek, name: "Bean", isolation_m: "0", life_cycle: "" },
+  ],
+  samples: [
+    sample("L1", reserve: 0),
+    sample("L2", reserve: 0),
+    sample("Later", reserve: 0, flowers: "91,99"),
+    sample("B1", species: "Beet", reserve: 0),
+    sample("B2", species: "Beet", reserve: 0),
+    sample("Annual", species: "Bean", reserve: 0),
+  ],
+  seeds: 9,
+  plots: ["P1,0,0,4,5", "Near,103.99,0,4,9", "Far,-104,0,4,5", "Tiny,0,9,1,19.99"],
+  cages: ["Large,20.0001", "C1,20", "Small,19.9999"],
 }
 
 test "a growing sample gets just its plot and cage, and is no longer one to sow" {
   nothing = each("", "-", " - ", "\u{200e}", "-\u{a0}")
-  bank = bank_growing("Cage,notes,sample,plot\nlarge,,l2,NEAR\n{nothing},,L1,p1\n{nothing},,B1,far")
+  bank = leeks_and_beets.with_text(
+    :growing,
+    "Cage,notes,sample,plot\nlarge,,l2,NEAR\n{nothing},,L1,p1\n{nothing},,B1,far",
+  ).loaded()
   expect bank.growing.map(each => {
     "{each.sample.name} {each.spot.plot.name} {each.spot.cage?.name else "open"}"
   }) == ["L2 Near Large", "L1 P1 open", "B1 Far open"]
@@ -342,36 +351,46 @@ test "a growing sample gets just its plot and cage, and is no longer one to sow"
 }
 
 test "what's growing has to be known, and to be listed once" {
-  expect mistake_growing("L3,P1,") == `growing, line 2: there's no sample "L3"`
-  expect mistake_growing("L1,P2,") == `growing, line 2: there's no plot "P2"`
-  expect mistake_growing("L1,,") == `growing, line 2: there's no plot ""`
-  expect mistake_growing("L1,P1,C2") == `growing, line 2: there's no cage "C2"`
-  expect mistake_growing("L1,P1,\nl1,Far,") == `growing, line 3: the sample "l1" is listed twice`
-  expect mistake_growing("L1,P1,\nB1,p1,") == `growing, line 3: the plot "p1" is listed twice`
-  expect mistake_growing("L1,P1,C1\nB1,Far,c1") == `growing, line 3: the cage "c1" is listed twice`
-  expect bank_growing("sample,plot\nL1,P1") fails BadInput {
+  expect leeks_and_beets.with_more(:growing, "L3,P1,").mistake()
+    == `growing, line 2: there's no sample "L3"`
+  expect leeks_and_beets.with_more(:growing, "L1,P2,").mistake()
+    == `growing, line 2: there's no plot "P2"`
+  expect leeks_and_beets.with_more(:growing, "L1,,").mistake()
+    == `growing, line 2: there's no plot ""`
+  expect leeks_and_beets.with_more(:growing, "L1,P1,C2").mistake()
+    == `growing, line 2: there's no cage "C2"`
+  expect leeks_and_beets.with_more(:growing, "L1,P1,\nl1,Far,").mistake()
+    == `growing, line 3: the sample "l1" is listed twice`
+  expect leeks_and_beets.with_more(:growing, "L1,P1,\nB1,p1,").mistake()
+    == `growing, line 3: the plot "p1" is listed twice`
+  expect leeks_and_beets.with_more(:growing, "L1,P1,C1\nB1,Far,c1").mistake()
+    == `growing, line 3: the cage "c1" is listed twice`
+  expect leeks_and_beets.with_text(:growing, "sample,plot\nL1,P1").loaded() fails BadInput {
     message: "the column cage is missing",
     ..,
   }
 }
 
 test "what's growing has to be a biennial, on a plot and in a cage that fit" {
-  expect mistake_growing("Annual,P1,") == `growing, line 2: the sample "Annual" is an annual`
-  expect mistake_growing("L1,Tiny,") == `growing, line 2: the plot "Tiny" is too small for "L1"`
-  expect mistake_growing("L1,P1,Small") == `growing, line 2: the cage "Small" is too small for "L1"`
-  expect mistake_growing("L1,P1,Large")
+  expect leeks_and_beets.with_more(:growing, "Annual,P1,").mistake()
+    == `growing, line 2: the sample "Annual" is an annual`
+  expect leeks_and_beets.with_more(:growing, "L1,Tiny,").mistake()
+    == `growing, line 2: the plot "Tiny" is too small for "L1"`
+  expect leeks_and_beets.with_more(:growing, "L1,P1,Small").mistake()
+    == `growing, line 2: the cage "Small" is too small for "L1"`
+  expect leeks_and_beets.with_more(:growing, "L1,P1,Large").mistake()
     == `growing, line 2: the cage "Large" is too large for the plot "P1"`
-  expect mistake_growing("L1,P1,C1") == "no mistake"
+  expect leeks_and_beets.with_more(:growing, "L1,P1,C1").mistake() == "no mistake"
 }
 
 test "growing samples have to be kept apart, by distance, a cage or their flowering days" {
-  expect mistake_growing("L1,P1,\nB1,Far,\nL2,Near,\nL3,P9,")
+  expect leeks_and_beets.with_more(:growing, "L1,P1,\nB1,Far,\nL2,Near,\nL3,P9,").mistake()
     == `growing, line 4: the sample "L2" isn't kept apart from "L1"`
-  expect mistake_growing("B2,P1,C1\nB1,Near,Large")
+  expect leeks_and_beets.with_more(:growing, "B2,P1,C1\nB1,Near,Large").mistake()
     == `growing, line 3: the sample "B1" isn't kept apart from "B2"`
 
   rows = each("L1,P1,\nL2,Far,", "L1,P1,C1\nL2,Near,", "L1,P1,\nLater,Near,", "B1,P1,C1\nB2,Far,")
-  expect mistake_growing(rows) == "no mistake"
+  expect leeks_and_beets.with_more(:growing, rows).mistake() == "no mistake"
 }
 
 test "a damaged growing.csv is refused or planned, and never crashes" (
@@ -381,7 +400,7 @@ test "a damaged growing.csv is refused or planned, and never crashes" (
   var damaged = copy "sample,plot,cage\nL1,P1,C1\nL2,Near,-\nB1,Far,\n".bytes
   at = Int(position) % damaged.size
   if new_byte is some(byte) { damaged[at] = byte } else { damaged.truncate(at) }
-  bank = bank_growing(damaged.utf8_lossy()) catch _ { return }
+  bank = leeks_and_beets.with_text(:growing, damaged.utf8_lossy()).loaded() catch _ { return }
   _ = plan.make_plan(bank, fixtures.three_seasons())
 }
 
@@ -391,15 +410,18 @@ test "a sample flowers on days that one row gave in full, or else it's refused" 
 ) {
   blank = each("", " ")
   cells = [first, last].map(day => if day is some(given) { "{given}" } else { blank })
-  text = "{File.samples.text}A3,onion,1,1,,{cells.join(",")},"
+  text = "{untidy.text(:samples)}A3,onion,1,1,,{cells.join(",")},"
   match (first, last) {
-    (none, none) =>
-      expect load_with(:samples, text).samples[2].crop.flowering == fixtures.onion.flowering
+    (none, none) => expect untidy.with_text(:samples, text).loaded().samples[2].crop.flowering
+      == fixtures.onion.flowering
     (some(from), some(to)) if from <= to => {
-      expect load_with(:samples, text).samples[2].crop.flowering
+      expect untidy.with_text(:samples, text).loaded().samples[2].crop.flowering
         == Flowering { first: from, last: to }
     }
-    else => expect load_with(:samples, text) fails BadInput { place: Place { line: 5, .. }, .. }
+    else => expect untidy.with_text(:samples, text).loaded() fails BadInput {
+      place: Place { line: 5, .. },
+      ..,
+    }
   }
 }
 
@@ -432,23 +454,24 @@ fn retyped(column: Str, slips: [Slip]) -> Text {
   chars.map(char => "{char}").join("")
 }
 
-// Each table that has a column, including the one that may be missing.
-const headed_tables: List<(File?, Text)> = [
-  (File.species, with_life_cycle("life_cycle", "biennial")),
+// Each table, in a bank where it has rows and every column, even the one that may be missing.
+const headed_tables: List<(TestBank, File)> = [
+  (with_life_cycle("life_cycle", "biennial"), File.species),
   (
+    untidy.with_text(
+      :samples,
+      untidy.text(:samples).replace("\u{feff}Sample, Species", "sample,species"),
+    ),
     File.samples,
-    File.samples.text.trim_prefix("\u{feff}").replace("Sample, Species", "sample,species"),
   ),
-  (File.tests, File.tests.text),
-  (File.plots, File.plots.text),
-  (File.cages, File.cages.text),
-  (none, "sample,plot,cage\nL1,P1,C1"),
+  (untidy, File.tests),
+  (untidy, File.plots),
+  (untidy, File.cages),
+  (leeks_and_beets.with_more(:growing, "L1,P1,C1"), File.growing),
 ]
 
-// With no file, the text is a growing.csv.
-fn load_headed(file: File?, headings: [Text], rows: [Text]) -> Bank {
-  text = "{headings.map(heading => "\"{heading}\"").join(",")}\n{rows.join("\n")}"
-  if file is some(changed) { load_with(changed, text) } else { bank_growing(text) }
+fn quoted_table(headings: [Text], rows: [Text]) -> Text {
+  "{headings.map(heading => "\"{heading}\"").join(",")}\n{rows.join("\n")}"
 }
 
 test "a heading matches its column however it's typed, unless it has another mark" (
@@ -456,21 +479,22 @@ test "a heading matches its column however it's typed, unless it has another mar
   slips: List<Slip>,
   mark: u8,
 ) {
-  (file, text) = each(headed_tables)
+  (base, file) = each(headed_tables)
+  text = base.text(file)
   plain = text.lines()[0].split(',').map(heading => "{heading}")
   rows = text.lines()[1..].map(row => "{row}")
-  bank = load_headed(file, plain, rows)
+  bank = base.with_text(file, quoted_table(plain, rows)).loaded()
 
   at = Int(column) % plain.size
   var typed = copy plain
   typed[at] = retyped(plain[at], slips)
-  expect load_headed(file, typed, rows) == bank
+  expect base.with_text(file, quoted_table(typed, rows)).loaded() == bank
 
   wider = rows.map(row => "{row},")
   marked = "{typed[at]}{marks.char_list()[Int(mark) % marks.char_count()]}"
-  expect load_headed(file, plain + [marked], wider) == bank
+  expect base.with_text(file, quoted_table(plain + [marked], wider)).loaded() == bank
   if plain[at] != "donor" {
-    expect load_headed(file, plain + [typed[at]], wider) fails BadInput {
+    expect base.with_text(file, quoted_table(plain + [typed[at]], wider)).loaded() fails BadInput {
       message: "two columns have the same name",
       ..,
     }

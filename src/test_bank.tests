@@ -1,5 +1,9 @@
 // A bank's tables as a test sets them up. Every cell has a usual value, so that a test only gives
 // those that it's about.
+import ./bank { Bank }
+import ./fixtures { start }
+import ./load { Tables }
+import ./tables { Table }
 
 pub table File | headings: Str {
   species      | "species,crosses_with,pollinator,isolation_m,flowers_from,flowers_to,threshold,sigma_years,plants,survival,area_m2"
@@ -10,8 +14,7 @@ pub table File | headings: Str {
   growing      | "sample,plot,cage"
 }
 
-// Unless a test says otherwise, two onions fall due in the first season, on beds that are 2 m
-// apart.
+// The usual bank has two onions that soon fall due, and two beds that are 2 m apart.
 pub data TestBank {
   species: List<TestSpecies> = [onion],
   samples: List<TestSample> = [sample("A", 88), sample("B", 89)],
@@ -74,9 +77,35 @@ pub fn beds(count: Size, every_m: Int = 6) -> List<Text> {
 
 // Gives a file exactly this text, for a test that's about how it's written.
 pub fn TestBank.with_text(self, file: File, text: Str) -> TestBank {
-  var bank = self
-  bank.retyped[file] = text
-  bank
+  var changed = self
+  changed.retyped[file] = text
+  changed
+}
+
+// Adds these lines to the end of a file.
+pub fn TestBank.with_more(self, file: File, lines: Str) -> TestBank {
+  @with_text(file, @text(file) + lines)
+}
+
+pub fn TestBank.loaded(self) -> Bank {
+  all = Tables {
+    species: @as_table(:species),
+    samples: @as_table(:samples),
+    tests: @as_table(:tests),
+    plots: @as_table(:plots),
+    cages: @as_table(:cages),
+    growing: if @has(:growing) { @as_table(:growing) } else { none },
+  }
+
+  load.load(all, start)
+}
+
+fn TestBank.as_table(self, file: File) -> Table { Table { file: file.name, text: @text(file) } }
+
+// Returns the mistake that's named when the bank is loaded.
+pub fn TestBank.mistake(self) -> Text {
+  _ = @loaded() catch e { return e.describe() }
+  "no mistake"
 }
 
 pub fn TestBank.has(self, file: File) -> Bool {
