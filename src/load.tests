@@ -200,3 +200,39 @@ test "an isolation with too many digits is named before any mistake below it" {
       .mistake()
     == "species, line 4: isolation_m: must be a number with at most 2 decimal places"
 }
+
+test "of a species' mistakes, a cell that can't be read is named, then its isolation, then its name" {
+  expect untidy.with_more(:species, "Onion,Kale,wind,1.500,2,1,1,1,1,1,0").mistake()
+    == "species, line 4: area_m2: must be more than 0"
+  expect untidy.with_more(:species, "Onion,Kale,wind,1.500,2,1,1,1,1,1,1").mistake()
+    == "species, line 4: isolation_m: must be a number with at most 2 decimal places"
+  expect untidy.with_more(:species, "Onion,Kale,wind,1,2,1,1,1,1,1,1").mistake()
+    == `species, line 4: the species "Onion" is listed twice`
+}
+
+test "every species is listed before any one's relatives, and then its flowering, are checked" {
+  leek = "Leek,Kale,wind,1,2,1,1,1,1,1,1\n"
+  expect untidy.with_more(:species, leek + "Onion,,wind,1,1,1,1,1,1,1,1").mistake()
+    == `species, line 5: the species "Onion" is listed twice`
+  expect untidy.with_more(:species, leek).mistake() == `species, line 4: there's no species "Kale"`
+  expect untidy.with_more(:species, leek + "Kale,Beet,wind,1,1,1,1,1,1,1,1").mistake()
+    == "species, line 4: flowering ends on day 1, before it starts on day 2"
+}
+
+test "in the other tables, a row's names are checked before what it says of them" {
+  expect untidy.with_more(:samples, "A1,leek,1,1,,5,,").mistake()
+    == `samples, line 5: the sample "A1" is listed twice`
+  expect untidy.with_more(:samples, "A3,leek,1,1,,5,,").mistake()
+    == `samples, line 5: there's no species "leek"`
+  expect untidy.with_more(:tests, "A3,2030-01-01,0,1").mistake()
+    == `tests, line 3: there's no sample "A3"`
+  expect untidy.with_more(:plots, "north,0,0,1,1").mistake()
+    == `plots, line 3: the plot "north" is listed twice`
+}
+
+test "a mistake in an earlier table is named first" {
+  first = each(0..File.all.size)
+  var bank = untidy
+  for file in File.all[first..] { bank = bank.with_more(file, "too few cells") }
+  expect bank.mistake().starts_with("{File.all[first].name}, line ")
+}
