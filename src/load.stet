@@ -3,11 +3,13 @@ import csv { Csv }
 import time { Date }
 import ./bank { Bank, Growing, Sample, can_all_flower }
 import ./field { Area, Cage, Coordinate, Distance, Field, Plot, Side, no_cage }
+import ./mistakes { Place }
+import ./names { Names, name_key }
 import ./planting {
   Crop, Day, Flowering, LifeCycle, Pollinator, Spot, can_grow_together, is_large_enough,
 }
 import ./sowing { Percent, PlantCount, SeedCount, Stand, Stock }
-import ./tables { Names, Place, Table, name_key }
+import ./tables { Table }
 import ./viability { GerminationTest, Sigma }
 
 pub data Tables {

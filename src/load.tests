@@ -1,8 +1,9 @@
 // What the cells of the five tables mean, and which of them are refused. Names, headings and
 // growing.csv have their tests in names.tests, tables.tests and load_growing.tests.
 import ./fixtures { start }
+import ./mistakes { BadInput }
 import ./plan
-import ./tables { BadInput, with_columns }
+import ./tables { with_columns }
 import ./test_bank { File, TestBank, TestSpecies }
 
 // Its tables have the stray spaces, capitals and blank rows that a spreadsheet leaves.

@@ -1,7 +1,7 @@
 // How growing.csv is loaded, and checked against the other tables.
 import ./fixtures
+import ./mistakes { BadInput }
 import ./plan
-import ./tables { BadInput }
 import ./test_bank { TestBank, TestSpecies, sample }
 
 const leek = TestSpecies {

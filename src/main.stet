@@ -7,10 +7,11 @@ import system
 import time { Date }
 import ./calendar { Calendar, SeasonCount }
 import ./load { Tables }
+import ./mistakes { BadInput }
 import ./plan
 import ./report
 import ./retest { RetestYears }
-import ./tables { BadInput, Table }
+import ./tables { Table }
 
 // Plans which seed samples to regrow in each of the coming seasons.
 data Options {

@@ -1,5 +1,4 @@
 // Which names match, in every table.
-import unicode
 import ./field { no_cage }
 import ./load { untidy }
 import ./test_bank { File }

@@ -1,16 +1,9 @@
 // Reads a CSV file's rows, and keeps where each came from for the sake of error messages.
 import csv
-import unicode
+import ./mistakes { BadInput, Place }
+import ./names { heading_key }
 
 pub data Table { file: Text, text: Text }
-
-pub data Place { file: Text, line: Int }
-
-pub data BadInput { place: Place, message: Text }
-
-pub fn Place.mistake(self, message: Str) -> BadInput { BadInput { place: self, message } }
-
-pub fn BadInput.describe(self) -> Text { "{@place.file}, line {@place.line}: {@message}" }
 
 pub fn Table.each_row<T: csv.Csv + Owned>(
   self,
@@ -54,16 +47,6 @@ pub fn Table.each_row_with_cells<T: csv.Csv + Owned>(
   }
 }
 
-// A heading matches as a name does, but spaces, underscores and hyphens don't count at all. Nor do
-// control characters, which a spreadsheet may not show.
-fn heading_key(heading: Str) -> Text {
-  unicode.split_where(name_key(heading), char => is_filler(char)).join("")
-}
-
-fn is_filler(char: Char) -> Bool {
-  char is ' ' | '_' | '-' or unicode.category(char) is :control
-}
-
 // Gives each heading its column's own name. The others are numbered, since the reader refuses any
 // heading that's repeated, which only matters for a column that's needed.
 fn with_plain_headings(text: Str, needed: [Text]) -> Text {
@@ -82,26 +65,3 @@ fn with_plain_headings(text: Str, needed: [Text]) -> Text {
 }
 
 fn Table.place(self, line: Int) -> Place { Place { file: @file, line } }
-
-// Names that print alike have to mean the same thing, so a key leaves out case, invisible
-// characters, and the kind and number of spaces.
-pub fn name_key(name: Str) -> Text {
-  visible = unicode.split_where(name, char => unicode.is_default_ignorable(char)).join("")
-  unicode.name_key(unicode.words(visible).join(" "))
-}
-
-// The names in one file, numbered from 0.
-pub type Names { kind: Text, numbers: Map<Text, Size> }
-
-pub fn Names.new(kind: Str) -> Names { Names { kind, numbers: Map() } }
-
-pub fn Names.add(edit self, name: Str, place: Place) {
-  key = name_key(name)
-  if key.is_empty() { fail place.mistake("the {@kind} has no name") }
-  if @numbers.has(key) { fail place.mistake("the {@kind} \"{name}\" is listed twice") }
-  @numbers[key] = @numbers.size
-}
-
-pub fn Names.number_of(self, name: Str, place: Place) -> Size {
-  @numbers.get(name_key(name)) else fail place.mistake("there's no {@kind} \"{name}\"")
-}

@@ -1,4 +1,5 @@
 // How a table's columns are found by their headings, and its rows by their lines.
+import unicode
 import ./field { Cage }
 import ./load { untidy, with_life_cycle }
 import ./load_growing { leeks_and_beets }
