@@ -9,7 +9,7 @@ import ./planting {
   Crop, Day, Flowering, LifeCycle, Pollinator, Spot, can_grow_together, is_large_enough,
 }
 import ./sowing { Percent, PlantCount, SeedCount, Stand, Stock }
-import ./tables { Table }
+import ./tables { ColumnRules, Table }
 import ./viability { GerminationTest, Sigma }
 
 pub data Tables {
@@ -57,8 +57,6 @@ data GrowingRow is Csv { sample: Text, plot: Text, cage: Text? }
 
 data Species { row: SpeciesRow, crop: Crop }
 
-const digits = ascii_set("0123456789")
-
 pub fn load(tables: Tables, start: Date) -> Bank {
   // Otherwise the same ground could be booked twice, under two names.
   claim if succeeds { are_separate(result.field.plots) }
@@ -98,11 +96,8 @@ pub fn load(tables: Tables, start: Date) -> Bank {
 
 // A row may cross with a later one, so all the names are read first.
 fn load_species(source: Table, edit names: Names) -> List<Species> {
-  may_lack = ["life_cycle"]
-  source.each_row_with_cells<SpeciesRow>((row, cells, place) => {
-    check_isolation(cells.get("isolation_m") else panic("every column is there"), place)
-    names.add(row.species, place)
-  }, may_lack)
+  rules = ColumnRules { may_lack: ["life_cycle"], at_most_two_places: ["isolation_m"] }
+  source.each_row<SpeciesRow>((row, place) => names.add(row.species, place), rules)
 
   var species = List<Species>()
   source.each_row<SpeciesRow>((row, place) => {
@@ -118,17 +113,9 @@ fn load_species(source: Table, edit names: Names) -> List<Species> {
     }
 
     species.push(Species { row, crop })
-  }, may_lack)
+  }, rules)
 
   species
-}
-
-// Reading a Distance drops trailing zeros, but whoever writes 1.500 may mean 1,500.
-fn check_isolation(cell: Str, place: Place) {
-  (_, some(fraction)) = cell.cut('.') else return
-  if fraction.skip(0, digits) > 2 {
-    fail place.mistake("isolation_m: must be a number with at most 2 decimal places")
-  }
 }
 
 fn flowering(first: Day, last: Day, place: Place) -> Flowering {

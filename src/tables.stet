@@ -5,35 +5,44 @@ import ./names { heading_key }
 
 pub data Table { file: Text, text: Text }
 
+// How particular columns are read, where their types can't say.
+pub data ColumnRules {
+  // Every other column has to be there, so that a misspelled one can't pass for blanks.
+  may_lack: [Str] = [],
+
+  // Reading a decimal drops its trailing zeros, but in these columns 1.500 may mean 1,500.
+  at_most_two_places: [Str] = [],
+}
+
+// Passes on each row that isn't blank, once all of its cells have been read.
 pub fn Table.each_row<T: csv.Csv + Owned>(
   self,
   handle: fn(T, Place) fails BadInput,
-  may_lack: [Str] = [],
-) {
-  @each_row_with_cells<T>((row, _, place) => handle(row, place), may_lack)
-}
-
-// Also passes the reader, which has the row's cells as they were written. Every one of T's columns
-// but those in `may_lack` has to be there, so that a misspelled one can't pass for blanks.
-pub fn Table.each_row_with_cells<T: csv.Csv + Owned>(
-  self,
-  handle: fn(T, csv.Reader, Place) fails BadInput,
-  may_lack: [Str] = [],
+  rules: ColumnRules = ColumnRules {},
 ) {
   {
     columns = csv.column_names<T>()
     text = with_plain_headings(@text, columns)
     var reader = csv.named_reader(text, ',')
     for column in columns {
-      if not reader.names.has(column) and not may_lack.has(column) {
+      if not reader.names.has(column) and not rules.may_lack.has(column) {
         fail @place(1).mistake("the column {column} is missing")
       }
     }
 
-    options = csv.RecordOptions { allow_missing: may_lack, trim_cells: true }
+    options = csv.RecordOptions { allow_missing: rules.may_lack, trim_cells: true }
     while reader.next() {
       if reader.row.all(cell => cell.is_blank()) { continue }
-      handle(reader.decode<T>(options), reader, @place(reader.line))
+
+      row = reader.decode<T>(options)
+      place = @place(reader.line)
+      for column in rules.at_most_two_places {
+        if reader.get(column) is some(cell) and decimal_places(cell) > 2 {
+          fail place.mistake("{column}: must be a number with at most 2 decimal places")
+        }
+      }
+
+      handle(row, place)
     }
   } catch e {
     fail match e {
@@ -45,6 +54,14 @@ pub fn Table.each_row_with_cells<T: csv.Csv + Owned>(
       }
     }
   }
+}
+
+const digits = ascii_set("0123456789")
+
+// Counts the digits after a number's point, as it's written.
+fn decimal_places(cell: Str) -> Size {
+  (_, some(fraction)) = cell.cut('.') else return 0
+  fraction.skip(0, digits)
 }
 
 // Gives each heading its column's own name. The others are numbered, since the reader refuses any
