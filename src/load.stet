@@ -4,7 +4,7 @@ import time { Date }
 import ./bank { Bank, Growing, Sample, can_all_flower }
 import ./field { Area, Cage, Coordinate, Distance, Field, Plot, Side, no_cage }
 import ./mistakes { Place }
-import ./names { Names, name_key }
+import ./names { NamedList, Names, name_key }
 import ./planting {
   Crop, Day, Flowering, LifeCycle, Pollinator, Spot, can_grow_together, is_large_enough,
 }
@@ -64,47 +64,45 @@ pub fn load(tables: Tables, start: Date) -> Bank {
     can_all_flower(result.field.plots, result.field.cages, result.growing)
   }
 
-  var species_names = Names("species"), sample_names = Names("sample"), samples = List<Sample>()
-  species = load_species(tables.species, edit species_names)
-
-  tables.samples.each_row<SampleRow>((row, place) => {
-    sample_names.add(row.sample, place)
-    samples.push(row.to_sample(species[species_names.number_of(row.species, place)], place))
-  })
-
-  tables.tests.each_row<TestRow>((row, place) => {
-    samples[sample_names.number_of(row.sample, place)].tests.push(row.to_test(start, place))
-  })
-
-  var plot_names = Names("plot"), cage_names = Names("cage"), growing = List<Growing>()
-  plots = load_plots(tables.plots, edit plot_names)
-  cages = load_cages(tables.cages, edit cage_names)
-
-  if tables.growing is some(source) {
-    growing = load_growing(source, samples, sample_names, plots, plot_names, cages, cage_names)
-    names = Set.of(growing.map(each => each.sample.name[..]))
-    samples.retain(sample => not names.has(sample.name))
+  species = load_species(tables.species)
+  var samples = load_samples(tables.samples, species)
+  load_tests(tables.tests, edit samples, start)
+  plots = load_plots(tables.plots)
+  cages = load_cages(tables.cages)
+  growing: List<Growing> = if tables.growing is some(source) {
+    load_growing(source, samples, plots, cages)
+  } else {
+    []
   }
 
   Bank {
-    samples,
+    samples: without_growing(samples.into_items(), growing),
     growing,
-    field: Field(plots, cages),
-    has_biennial_species: species.any(each => each.crop.life_cycle is :biennial),
+    field: Field(plots.items, cages.items),
+    has_biennial_species: species.items.any(each => each.crop.life_cycle is :biennial),
   }
 }
 
-// A row may cross with a later one, so all the names are read first.
-fn load_species(source: Table, edit names: Names) -> List<Species> {
-  rules = ColumnRules { may_lack: ["life_cycle"], at_most_two_places: ["isolation_m"] }
-  source.each_row<SpeciesRow>((row, place) => names.add(row.species, place), rules)
+fn without_growing(take samples: List<Sample>, growing: [Growing]) -> List<Sample> {
+  if growing.is_empty() { return samples }
+  in_the_ground = Set.of(growing.map(each => each.sample.name[..]))
+  samples.retain(sample => not in_the_ground.has(sample.name))
+  samples
+}
 
-  var species = List<Species>()
-  source.each_row<SpeciesRow>((row, place) => {
+fn load_species(source: Table) -> NamedList<Species> {
+  var rows = NamedList<(SpeciesRow, Place)>("species")
+  source.each_row<SpeciesRow>(
+    (row, place) => rows.add(row.species, place, _ => (row, place)),
+    ColumnRules { may_lack: ["life_cycle"], at_most_two_places: ["isolation_m"] },
+  )
+
+  // A row may cross with a later one, so the crops are only made once every row has been read.
+  rows.map(((row, place)) => {
     relatives = (row.crosses_with else "").split(';').filter(name => name_key(name) != "")
     crop = Crop {
-      species: species.size,
-      crosses_with: relatives.map(name => names.number_of(name.trim(), place)),
+      species: rows.number_of(row.species, place),
+      crosses_with: relatives.map(name => rows.number_of(name.trim(), place)),
       pollinator: row.pollinator,
       isolation: row.isolation_m,
       flowering: flowering(row.flowers_from, row.flowers_to, place),
@@ -112,10 +110,8 @@ fn load_species(source: Table, edit names: Names) -> List<Species> {
       life_cycle: row.life_cycle else :annual,
     }
 
-    species.push(Species { row, crop })
-  }, rules)
-
-  species
+    Species { row, crop }
+  })
 }
 
 fn flowering(first: Day, last: Day, place: Place) -> Flowering {
@@ -124,6 +120,15 @@ fn flowering(first: Day, last: Day, place: Place) -> Flowering {
   }
 
   Flowering { first, last }
+}
+
+fn load_samples(source: Table, species: NamedList<Species>) -> NamedList<Sample> {
+  var samples = NamedList<Sample>("sample")
+  source.each_row<SampleRow>((row, place) => {
+    samples.add(row.sample, place, _ => row.to_sample(species.get(row.species, place), place))
+  })
+
+  samples
 }
 
 fn SampleRow.to_sample(self, species: Species, place: Place) -> Sample {
@@ -146,6 +151,14 @@ fn SampleRow.to_sample(self, species: Species, place: Place) -> Sample {
   }
 }
 
+// Gives each sample its tests.
+fn load_tests(source: Table, edit samples: NamedList<Sample>, start: Date) {
+  source.each_row<TestRow>((row, place) => {
+    edit sample = samples.get(row.sample, place)
+    sample.tests.push(row.to_test(start, place))
+  })
+}
+
 fn TestRow.to_test(self, start: Date, place: Place) -> GerminationTest {
   if @tested == 0 { fail place.mistake("no seeds were tested") }
   if @germinated > @tested { fail place.mistake("more seeds germinated than were tested") }
@@ -162,59 +175,59 @@ spec fn are_separate(plots: [Plot]) -> Bool {
   }
 }
 
-fn load_plots(source: Table, edit names: Names) -> List<Plot> {
-  claim if succeeds { are_separate(result) }
+fn load_plots(source: Table) -> NamedList<Plot> {
+  claim if succeeds { are_separate(result.items) }
 
-  var plots = List<Plot>()
+  var plots = NamedList<Plot>("plot")
   source.each_row<PlotRow>((row, place) => {
-    names.add(row.plot, place)
-    plot = Plot { name: row.plot, x: row.x_m, y: row.y_m, width: row.width_m, length: row.length_m }
-    if plots.first_where(other => other.overlaps(plot)) is some(other) {
-      fail place.mistake("the plot \"{plot.name}\" overlaps \"{other.name}\"")
-    }
-
-    plots.push(plot)
+    plots.add(row.plot, place, above => row.to_plot(above, place))
   })
 
   plots
 }
 
-fn load_cages(source: Table, edit names: Names) -> List<Cage> {
-  var cages = List<Cage>()
-  source.each_row<CageRow>((row, place) => {
-    names.add(row.cage, place)
-    if name_key(row.cage) == no_cage {
-      fail place.mistake("a cage can't be named \"{no_cage}\", which means no cage in the plan")
-    }
+fn PlotRow.to_plot(self, above: [Plot], place: Place) -> Plot {
+  plot = Plot { name: @plot, x: @x_m, y: @y_m, width: @width_m, length: @length_m }
+  if above.first_where(other => other.overlaps(plot)) is some(other) {
+    fail place.mistake("the plot \"{plot.name}\" overlaps \"{other.name}\"")
+  }
 
-    cages.push(Cage { name: row.cage, area: row.area_m2 })
-  })
+  plot
+}
 
+fn load_cages(source: Table) -> NamedList<Cage> {
+  var cages = NamedList<Cage>("cage")
+  source.each_row<CageRow>((row, place) => cages.add(row.cage, place, _ => row.to_cage(place)))
   cages
+}
+
+fn CageRow.to_cage(self, place: Place) -> Cage {
+  if name_key(@cage) == no_cage {
+    fail place.mistake("a cage can't be named \"{no_cage}\", which means no cage in the plan")
+  }
+
+  Cage { name: @cage, area: @area_m2 }
 }
 
 fn load_growing(
   source: Table,
-  samples: [Sample],
-  sample_names: Names,
-  plots: [Plot],
-  plot_names: Names,
-  cages: [Cage],
-  cage_names: Names,
+  samples: NamedList<Sample>,
+  plots: NamedList<Plot>,
+  cages: NamedList<Cage>,
 ) -> List<Growing> {
-  claim if succeeds { can_all_flower(plots, cages, result) }
+  claim if succeeds { can_all_flower(plots.items, cages.items, result) }
 
   var growing = List<Growing>()
   var listed = Names("sample"), plots_in_use = Names("plot"), cages_in_use = Names("cage")
   source.each_row<GrowingRow>((row, place) => {
-    invariant can_all_flower(plots, cages, growing)
+    invariant can_all_flower(plots.items, cages.items, growing)
 
-    sample = samples[sample_names.number_of(row.sample, place)]
+    sample = samples.get(row.sample, place)
     listed.add(row.sample, place)
-    var spot = Spot { plot: plots[plot_names.number_of(row.plot, place)], cage: none }
+    var spot = Spot { plot: plots.get(row.plot, place), cage: none }
     plots_in_use.add(row.plot, place)
     if row.cage is some(name) and not ["", no_cage].has(name_key(name)) {
-      spot.cage = cages[cage_names.number_of(name, place)]
+      spot.cage = cages.get(name, place)
       cages_in_use.add(name, place)
     }
 

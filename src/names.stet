@@ -1,6 +1,6 @@
 // Matches the names and headings in the tables, however they were typed or pasted.
 import unicode
-import ./mistakes { Place }
+import ./mistakes { BadInput, Place }
 
 // Names that print alike have to mean the same thing, so a key leaves out case, invisible
 // characters, and the kind and number of spaces.
@@ -34,3 +34,31 @@ pub fn Names.add(edit self, name: Str, place: Place) {
 pub fn Names.number_of(self, name: Str, place: Place) -> Size {
   @numbers.get(name_key(name)) else fail place.mistake("there's no {@kind} \"{name}\"")
 }
+
+// A table's rows as they were loaded, in order, each of which can be found by its name.
+pub type NamedList<T: Owned> { pub readonly items: List<T>, names: Names }
+
+pub fn NamedList.new<T: Owned>(kind: Str) -> NamedList<T> {
+  NamedList { items: [], names: Names(kind) }
+}
+
+// The item is only made once its name has been accepted, so a mistake in the name comes first.
+// `make` is given the items above it.
+pub fn NamedList.add(edit self, name: Str, place: Place, make: fn([T]) -> T fails BadInput) {
+  @names.add(name, place)
+  item = make(@items)
+  @items.push(item)
+}
+
+pub fn NamedList.number_of(self, name: Str, place: Place) -> Size { @names.number_of(name, place) }
+
+pub fn NamedList.get(self, name: Str, place: Place) -> edit T fails BadInput {
+  @items[@number_of(name, place)]
+}
+
+// Returns a list with the same names, for what each item becomes.
+pub fn NamedList.map<T: Owned, U: Owned>(self, change: fn(T) -> U fails BadInput) -> NamedList<U> {
+  NamedList { items: @items.map(change), names: @names }
+}
+
+pub fn NamedList.into_items(take self) -> List<T> { take @items }
