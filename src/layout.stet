@@ -102,12 +102,13 @@ pub fn Layout.is_free(self, i: Size) -> Bool {
   not @is_plot_taken[i]
 }
 
-// Here and below, `without` is the position of a planting that's taken to have been dug up.
+// The cage covers the crop, and would be free if the planting at `without` were dug up.
 pub spec fn can_have_cage(plantings: [Planting], without: Size?, crop: Crop, cage: Cage) -> Bool {
   crop.area <= cage.area
     and every at, other in plantings { at == without or other.spot.cage?.name != cage.name }
 }
 
+// The plot is free, has room for the crop and its cage, and is safe from every rival.
 pub spec fn can_have_plot(plantings: [Planting], crop: Crop, plot: Plot, cage: Cage?) -> Bool {
   crop.area <= plot.area() and plot.holds(cage) and every other in plantings {
     other.spot.plot.name != plot.name
@@ -115,6 +116,7 @@ pub spec fn can_have_plot(plantings: [Planting], crop: Crop, plot: Plot, cage: C
   }
 }
 
+// The layout would still be sound with this planting added, if the one at `without` were dug up.
 pub spec fn can_join(layout: Layout, without: Size?, added: Planting) -> Bool {
   is_usable(layout.field, added.spot, added.crop) and every at, other in layout.plantings {
     at == without or (can_grow_together(other, added) and can_grow_together(added, other))
@@ -160,29 +162,25 @@ pub fn Layout.cages_for(self, crop: Crop, without: Size?) -> List<Cage?> {
   cages
 }
 
-// Returns the best plot where a crop could grow in this cage or in the open. It only tries those
-// whose positions `is_promising` allows.
-pub fn Layout.plot_for(
-  self,
-  crop: Crop,
-  cage: Cage?,
-  is_promising: fn(Size) -> Bool,
-) -> read Plot? {
+// Returns the best plot where a crop could flower, in this cage or in the open, of those that are
+// also free in the season that sows it. For an annual, that's this one.
+pub fn Layout.plot_for(self, crop: Crop, cage: Cage?, when_sown: Layout) -> read Plot? {
+  proved require when_sown.field == @field
   claim match result {
     some(plot) => can_have_plot(@plantings, crop, plot, cage)
-      and any i, each in @field.plots { each == plot and is_promising(i) }
-    none => every i, plot in @field.plots {
-      not is_promising(i) or not can_have_plot(@plantings, crop, plot, cage)
+      and @field.plots.has(plot)
+      and not uses_plot(when_sown.plantings, plot)
+    none => every plot in @field.plots {
+      uses_plot(when_sown.plantings, plot) or not can_have_plot(@plantings, crop, plot, cage)
     }
   }
 
   is_caged = cage is not none
   rivals = @rivals_of(crop, is_caged)
   for i, plot in @field.plots {
-    if not @is_plot_taken[i]
-        and crop.area <= plot.area()
-        and plot.holds(cage)
-        and is_promising(i)
+    if @is_free(i)
+        and crop.fits_on(plot, cage)
+        and when_sown.is_free(i)
         and @find_too_close(rivals, crop, plot, is_caged) is none {
       return plot
     }

@@ -39,7 +39,7 @@ pub fn Openings.shortlist(
   cage: Cage?,
   without: Size,
 ) -> List<read Plot> {
-  claim every plot in result { layout.field.plots.has(plot) and fits(plot, crop, cage) }
+  claim every plot in result { layout.field.plots.has(plot) and crop.fits_on(plot, cage) }
 
   plots = layout.field.plots
   var freed: List<Size> = [@position_of(layout.field, layout.plantings[without].spot.plot)]
@@ -54,7 +54,7 @@ pub fn Openings.shortlist(
 
   var shortlist = List<read Plot>()
   for i in (survey.open + freed).sorted() {
-    if fits(plots[i], crop, cage) { shortlist.push(plots[i]) }
+    if crop.fits_on(plots[i], cage) { shortlist.push(plots[i]) }
   }
 
   shortlist
@@ -68,16 +68,12 @@ fn Openings.position_of(edit self, field: Field, plot: Plot) -> Size {
   @plot_positions.get(plot.name) else panic("a planting is on one of the field's plots")
 }
 
-fn fits(plot: Plot, crop: Crop, cage: Cage?) -> Bool {
-  crop.area <= plot.area() and plot.holds(cage)
-}
-
 fn Survey.new(layout: Layout, crop: Crop, cage: Cage?) -> Survey {
   is_caged = cage is not none
   rivals = layout.rivals_of(crop, is_caged)
   var open = List<Size>(), closed_by = Map<Size, List<Size>>()
   for i, plot in layout.field.plots {
-    if not layout.is_free(i) or not fits(plot, crop, cage) { continue }
+    if not layout.is_free(i) or not crop.fits_on(plot, cage) { continue }
     match layout.find_too_close(rivals, crop, plot, is_caged) {
       some(rival) => closed_by.get_or_insert(rival, []).push(i)
       none => open.push(i)

@@ -43,6 +43,11 @@ pub fn Planting.first_year(self) -> Planting {
   Planting { ..self, spot: Spot { plot: @spot.plot, cage: none }, is_flowering: false }
 }
 
+// Says whether the plot has room for the crop, and for its cage if it has one.
+pub fn Crop.fits_on(self, plot: Plot, cage: Cage?) -> Bool {
+  @area <= plot.area() and plot.holds(cage)
+}
+
 // It's enough for one of two species to name the other.
 pub fn Crop.can_cross(self, other: Crop) -> Bool {
   @species == other.species or @crosses_with.has(other.species) or other.crosses_with.has(@species)

@@ -114,7 +114,7 @@ pub fn best_spot(when_sown: Layout, in_flower: Layout, candidate: Candidate) -> 
 
   crop = candidate.crop
   for cage in in_flower.cages_for(crop, without: none).first_items(2) {
-    plot = in_flower.plot_for(crop, cage, i => when_sown.is_free(i)) else continue
+    plot = in_flower.plot_for(crop, cage, when_sown) else continue
     return Spot { plot, cage }
   }
 
