@@ -130,10 +130,18 @@ pub fn Layout.add(edit self, added: Planting) {
   self = Layout(@field, @plantings + [added])
 }
 
-// Returns the cages that are worth trying, best first. Cages are scarce, so having none leads. The
-// two smallest are enough to choose from, since at most two crops are placed at once, and a plot
-// that holds a larger cage holds these too.
-pub fn Layout.cages_for(self, crop: Crop, without: Size?) -> List<Cage?> {
+// Returns the cages that are worth trying, best first. Cages are scarce, so having none leads. Then
+// come the `cage_count` smallest that cover the crop and are free, once the planting at `without`
+// is dug up and the `taken` cage has gone to another. One is enough for a crop that's placed by
+// itself, since any cage keeps out as much pollen, and a plot that holds a larger one holds it too.
+pub fn Layout.cages_for(
+  self,
+  crop: Crop,
+  without: Size? = none,
+  taken: Cage? = none,
+  cage_count: Size = 1,
+) -> List<Cage?> {
+  require cage_count >= 1
   proved require if without is some(at) { at < @plantings.size }
   claim result.size >= 1 and result[0] is none
   claim every i, choice in result {
@@ -143,7 +151,7 @@ pub fn Layout.cages_for(self, crop: Crop, without: Size?) -> List<Cage?> {
     }
   }
 
-  claim if without is none and crop.pollinator is :insects {
+  claim if without is none and taken is none and crop.pollinator is :insects {
     every cage in @field.cages {
       not can_have_cage(@plantings, none, crop, cage)
         or (result.size > 1 and result[1] is some(smallest) and smallest.area <= cage.area)
@@ -155,8 +163,9 @@ pub fn Layout.cages_for(self, crop: Crop, without: Size?) -> List<Cage?> {
 
   for i, cage in @field.cages {
     is_freed = without is some(at) and @plantings[at].spot.cage?.name == cage.name
-    if (is_freed or not @is_cage_taken[i]) and crop.area <= cage.area { cages.push(cage) }
-    if cages.size == 3 { break }
+    is_free = is_freed or not @is_cage_taken[i]
+    if is_free and crop.area <= cage.area and cage != taken { cages.push(cage) }
+    if cages.size > cage_count { break }
   }
 
   cages

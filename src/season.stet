@@ -113,7 +113,7 @@ pub fn best_spot(when_sown: Layout, in_flower: Layout, candidate: Candidate) -> 
   }
 
   crop = candidate.crop
-  for cage in in_flower.cages_for(crop, without: none).first_items(2) {
+  for cage in in_flower.cages_for(crop) {
     plot = in_flower.plot_for(crop, cage, when_sown) else continue
     return Spot { plot, cage }
   }
@@ -141,7 +141,8 @@ fn find_pair(
       and can_grow_together(moved, added)
   }
 
-  for cage in layout.cages_for(candidate.crop, without: at) {
+  // The candidate may have to take the second smallest cage, and leave the smallest for the other.
+  for cage in layout.cages_for(candidate.crop, without: at, cage_count: 2) {
     plots = openings.shortlist(layout, candidate.crop, cage, without: at)
     if plots.is_empty() { continue }
 
@@ -189,9 +190,8 @@ fn spots_to_move_to(layout: Layout, edit openings: Openings, at: Size, taken: Ca
   claim every spot in result { is_usable(layout.field, spot, layout.plantings[at].crop) }
 
   crop = layout.plantings[at].crop
-  cages = layout.cages_for(crop, without: at).filter(cage => cage is none or cage != taken)
   var spots = List<Spot>()
-  for cage in cages.first_items(2) {
+  for cage in layout.cages_for(crop, without: at, taken) {
     invariant every spot in spots { is_usable(layout.field, spot, crop) }
 
     for plot in openings.shortlist(layout, crop, cage, without: at) {
