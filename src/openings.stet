@@ -5,7 +5,7 @@
 // planting can't open that plot. A shortlist may hold a plot that isn't safe, but has all that are.
 import ./field { Cage, Field, Plot, SquareMeters }
 import ./layout { Layout, Placed, position_among }
-import ./planting { Crop, Day }
+import ./planting { Crop, Day, Flowering }
 
 // What has been learned of one layout. It starts empty, since many searches have nothing to move.
 pub type Openings {
@@ -42,22 +42,23 @@ pub fn Openings.shortlist(
   claim every plot in result { layout.field.plots.has(plot) and crop.fits_on(plot, cage) }
 
   plots = layout.field.plots
-  var freed: List<Size> = [@position_of(layout.field, layout.plantings[without].spot.plot)]
-
-  edit surveys = @surveys.get_or_insert((crop.species, cage?.area), [])
-  at = surveys.find_where(each => each.serves(crop)) else surveys.size
-  if at == surveys.size { surveys.push(Survey(layout, crop, cage)) }
-  survey = surveys[at]
-
-  if survey.closed_by.get(without) is some(closed) { freed.extend(closed) }
-  freed.retain(i => survey.looks_clear(layout, plots[i], without))
+  vacated = @position_of(layout.field, layout.plantings[without].spot.plot)
+  survey = @survey_for(layout, crop, cage)
 
   var shortlist = List<read Plot>()
-  for i in (survey.open + freed).sorted() {
+  for i in survey.open_without(layout, without, vacated) {
     if crop.fits_on(plots[i], cage) { shortlist.push(plots[i]) }
   }
 
   shortlist
+}
+
+// Makes a survey only if no earlier one will do.
+fn Openings.survey_for(edit self, layout: Layout, crop: Crop, cage: Cage?) -> edit Survey {
+  edit surveys = @surveys.get_or_insert((crop.species, cage?.area), [])
+  at = surveys.find_where(each => each.serves(crop)) else surveys.size
+  if at == surveys.size { surveys.push(Survey(layout, crop, cage)) }
+  surveys[at]
 }
 
 fn Openings.position_of(edit self, field: Field, plot: Plot) -> Size {
@@ -86,15 +87,30 @@ fn Survey.new(layout: Layout, crop: Crop, cage: Cage?) -> Survey {
   Survey { crop, is_caged, rivals, open, closed_by, latest_first, earliest_last }
 }
 
-// A survey also does for its crop on other days, if those overlap every rival's. Such a crop may
-// have more rivals, so it doesn't borrow a survey with open plots, which could all be unsafe for
-// it.
+// Samples of one species often differ only in their flowering days, and one may then borrow the
+// other's survey. It has to flower along with each of the survey's rivals, so that every plot which
+// they close is closed to it too. Otherwise a shortlist could miss a safe plot.
+//
+// A survey with open plots isn't lent, but that's only for speed. The borrower may have other
+// rivals as well, and every shortlist would then hold open plots that it can't use.
 fn Survey.serves(self, crop: Crop) -> Bool {
   crop == @crop
     or (@open.is_empty()
-      and crop.flowering.first <= @earliest_last
-      and @latest_first <= crop.flowering.last
+      and @overlaps_every_rival(crop.flowering)
       and crop == Crop { ..@crop, flowering: crop.flowering })
+}
+
+fn Survey.overlaps_every_rival(self, days: Flowering) -> Bool {
+  days.first <= @earliest_last and @latest_first <= days.last
+}
+
+// Returns the positions of the plots that may be open once the planting at `without` is dug up, in
+// order. Digging it up can only open the plot that it leaves, `vacated`, and those that it closed.
+fn Survey.open_without(self, layout: Layout, without: Size, vacated: Size) -> List<Size> {
+  var freed: List<Size> = [vacated]
+  if @closed_by.get(without) is some(closed) { freed.extend(closed) }
+  freed.retain(i => @looks_clear(layout, layout.field.plots[i], without))
+  (@open + freed).sorted()
 }
 
 // Rules out nearly every plot that a second rival is too close to, without trying all the rivals.
