@@ -10,7 +10,7 @@ pub type Cause = germination | seed_count
 pub data Outlook {
   sample: Sample,
   germination: Germination,  // at the start of the plan
-  days_left: Int,  // until its first day below the threshold, which is 0 if it's there now
+  days_left: Int,  // until the first day on which it needs regrowing, which is 0 if it does now
   cause: Cause,
 
   // One for each season from the first, for as long as a plant is expected. It's empty for a sample
@@ -35,24 +35,24 @@ pub spec fn can_give(sample: Sample, germination: Int, plants: Int) -> Bool {
   yields(sample.stock.seeds - sample.stock.reserve, germination, sample.stand.survival, plants)
 }
 
-// A sample is below its threshold if it germinates too poorly, or can't give a full stand.
-pub spec fn is_below_threshold(sample: Sample, germination: Int) -> Bool {
+// The sample is below its threshold, or has too little spare seed for a full stand.
+pub spec fn needs_regrowing(sample: Sample, germination: Int) -> Bool {
   germination < sample.threshold * 100 or not can_give(sample, germination, sample.stand.plants)
 }
 
-// The sample is below its threshold on its due date, for the reason that's given, and isn't on the
-// day before.
+// The sample needs regrowing on its due date, for the reason that's given, and doesn't on the day
+// before.
 pub spec fn has_right_due_date(outlook: Outlook, calendar: Calendar) -> Bool {
   opaque
   sample = outlook.sample
   outlook.days_left >= 0
     and estimate(sample, calendar, 0) == outlook.germination
     and estimate(sample, calendar, outlook.days_left) is some(when_due)
-    and is_below_threshold(sample, when_due)
+    and needs_regrowing(sample, when_due)
     and (outlook.cause is :germination) == (when_due < sample.threshold * 100)
     and (outlook.days_left == 0
       or (estimate(sample, calendar, outlook.days_left - 1) is some(day_before)
-        and not is_below_threshold(sample, day_before)))
+        and not needs_regrowing(sample, day_before)))
 }
 
 // This is only tested, since the estimate is made with floats.
@@ -65,11 +65,12 @@ pub spec fn never_rises(sample: Sample, calendar: Calendar) -> Bool {
   }
 }
 
-// The due date splits time in two: the sample is fit to sow on every day before it, and none after.
-pub proof fn is_below_from_due_date(outlook: Outlook, calendar: Calendar, day: Size) {
+// The due date splits time in two: the sample needs regrowing on every day from it, and none
+// before.
+pub proof fn needs_regrowing_from_due_date(outlook: Outlook, calendar: Calendar, day: Size) {
   require has_right_due_date(outlook, calendar), never_rises(outlook.sample, calendar)
   claim if estimate(outlook.sample, calendar, day) is some(germination) {
-    is_below_threshold(outlook.sample, germination) == (day >= outlook.days_left)
+    needs_regrowing(outlook.sample, germination) == (day >= outlook.days_left)
   }
 }
 
@@ -168,7 +169,8 @@ fn possible_sowings(sample: Sample, forecast: Forecast, calendar: Calendar) -> L
   sowings
 }
 
-// Says whether the sample is below its threshold by the day that this season is sown.
+// Says whether the sample is below its threshold, or has too little spare seed, by the day that
+// this season is sown.
 pub fn Outlook.is_late_in(self, calendar: Calendar, season: Size) -> Bool {
   @days_left <= calendar.days_until(season)
 }

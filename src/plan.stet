@@ -367,7 +367,8 @@ fn unbooked_fate(waiting: Outlook, field: Field, calendar: Calendar) -> Fate {
   :unsown(:no_room)
 }
 
-// Says whether the sample falls below its threshold before the plan sows it.
+// Says whether the sample falls below its threshold, or has too little spare seed, before the plan
+// sows it.
 pub fn Entry.is_late(self, calendar: Calendar) -> Bool {
   match @fate {
     :sown(booking) => @outlook.is_late_in(calendar, booking.season)
@@ -391,7 +392,7 @@ pub proof fn no_loss_goes_unreported(bank: Bank, calendar: Calendar, entry: Entr
   claim if entry.fate is not :sown(_)
       and outlook.estimate_in(entry.outlook.sample, calendar, calendar.season_count())
         is some(germination) {
-    entry.is_late(calendar) == outlook.is_below_threshold(entry.outlook.sample, germination)
+    entry.is_late(calendar) == outlook.needs_regrowing(entry.outlook.sample, germination)
   }
 
   prove is_well_booked(bank.field, calendar, entry)
@@ -405,5 +406,5 @@ pub proof fn no_loss_goes_unreported(bank: Bank, calendar: Calendar, entry: Entr
   }
 
   season = if entry.fate is :sown(booking) { booking.season } else { calendar.season_count() }
-  outlook.is_below_from_due_date(entry.outlook, calendar, calendar.days_until(season))
+  outlook.needs_regrowing_from_due_date(entry.outlook, calendar, calendar.days_until(season))
 }

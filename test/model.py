@@ -54,7 +54,7 @@ class Sample:
         if tests:
             results = [(t["date"].toordinal(), t["tested"], t["germinated"]) for t in tests]
             self.tested_on, self.probit, self.loss = trend(tuple(results), self.sigma_years)
-            self.due = max(start, self.first_day_below_threshold())
+            self.due = max(start, self.first_day_due())
             self.urgency = (self.due, self.germination(start), self.sample)
 
     def germination(self, day):
@@ -67,9 +67,9 @@ class Sample:
     def due_without(self, seeds):
         smaller = copy.copy(self)
         smaller.spare -= seeds
-        return smaller.first_day_below_threshold()
+        return smaller.first_day_due()
 
-    def first_day_below_threshold(self):
+    def first_day_due(self):
         if self.spare * self.survival < self.plants * 100 or self.probit == -math.inf:
             return date.min.toordinal()
         for_a_full_stand = -(-self.plants * CERTAIN // (self.spare * self.survival))
