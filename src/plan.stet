@@ -14,7 +14,7 @@ import ./outlook {
   wants_a_spot,
 }
 import ./planting { Crop, Planting, can_grow_together }
-import ./schedule { Request, flowers_once, is_fair }
+import ./schedule { Request, flowers_once, is_allowed, is_fair }
 import ./season { is_crowded_out, more_plantings_crowd_too }
 import ./sowing { Sowing }
 
@@ -45,24 +45,12 @@ pub fn make_plan(bank: Bank, calendar: Calendar) -> Plan {
   }
 
   claim every sample in result.untested { sample.tests.is_empty() }
-
-  // Each sample is in the plan once.
-  claim result.entries.size + result.untested.size == bank.samples.size
-  claim every sample in bank.samples {
-    (any entry in result.entries { identical(entry.outlook.sample, sample) })
-      or any each in result.untested { identical(each, sample) }
-  }
-
-  claim every i, entry in result.entries {
-    every j in 0..i { is_as_urgent(result.entries[j].outlook, entry.outlook) }
-  }
+  claim has_each_sample_once(result, bank)
+  claim are_most_urgent_first(result.entries)
 
   var outlooks = List<Outlook>(), untested = List<Sample>()
   for at, sample in bank.samples {
-    invariant every done in bank.samples[..at] {
-      (any each in outlooks { identical(each.sample, done) })
-        or any each in untested { identical(each, done) }
-    }
+    invariant are_all_among(bank.samples[..at], outlooks, untested)
 
     match outlook.assess(sample, calendar) {
       some(assessed) => outlooks.push(assessed)
@@ -75,6 +63,7 @@ pub fn make_plan(bank: Bank, calendar: Calendar) -> Plan {
   Plan { calendar, entries, untested, growing: bank.growing }
 }
 
+// Schedules the samples, which are most urgent first, and gives each its fate.
 fn book(field: Field, growing: [Growing], outlooks: [Outlook], calendar: Calendar) -> List<Entry> {
   proved require can_all_flower(field.plots, field.cages, growing)
   proved require every each in outlooks {
@@ -97,55 +86,14 @@ fn book(field: Field, growing: [Growing], outlooks: [Outlook], calendar: Calenda
     }
   })
 
-  // The entries say just what the seasons hold, so the seasons' rules are theirs too.
-  prove every rank, entry in entries { is_in(seasons, rank, entry) }
-  prove every at, layout in seasons {
-    every each in layout.plantings {
-      not each.is_flowering or is_booked(each, at, growing, entries)
-    }
-  } by {
-    if each.is_flowering and each.rank >= 0 and entries[each.rank].fate is :sown(booking) {
-      flowers = booking.flowering_season()
-      flowers_once(field, in_the_ground, requests, seasons, each, at, booking.planting, flowers)
-    }
-  }
-
-  proof first_years_are_booked(seasons, growing, entries)
-  prove every i, a in entries {
-    every j, b in entries { i == j or are_apart(a, b) }
-  } by {
-    are_kept_apart(seasons, i, a, j, b)
-  }
-
-  prove every rank, entry in entries {
-    every each in growing { leaves_alone(entry, each) }
-  } by {
-    is_left_alone(seasons, rank, entry, each)
-  }
-
-  prove every at in 0..calendar.season_count() {
-    every rank in 0..entries.size { waits_fairly(field, calendar, growing, entries, rank, at) }
-  } by {
-    wait_is_fair(field, calendar, growing, entries, requests, seasons, rank, at)
-  }
-
+  proof entries_keep_the_rules(field, calendar, growing, requests, seasons, entries)
   entries
 }
 
+// Returns the sample's booking, or none if no season sows it.
 fn fate_of(rank: Size, waiting: Outlook, seasons: [Layout]) -> Fate? {
   require waiting.sowings.size < seasons.size
-  spec delay = waiting.sample.crop.life_cycle.seasons_to_flower
-  claim match result {
-    some(fate) => fate is :sown(booking)
-      and booking.season < waiting.sowings.size
-      and booking.planting.rank == rank
-      and booking.planting.is_flowering
-      and seasons[booking.season + delay].plantings.has(booking.planting)
-      and booking.sowing == waiting.sowings[booking.season]
-    none => every at in 0..waiting.sowings.size {
-      every each in seasons[at + delay].plantings { each.rank != rank or not each.is_flowering }
-    }
-  }
+  claim agrees_with_seasons(result, rank, waiting, seasons)
 
   for at, sown in waiting.sowings {
     in_flower = seasons[at + waiting.sample.crop.life_cycle.seasons_to_flower].plantings

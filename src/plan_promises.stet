@@ -117,6 +117,19 @@ spec fn is_as_urgent(first: Outlook, second: Outlook) -> Bool {
   first.sample.name <= second.sample.name
 }
 
+spec fn are_most_urgent_first(entries: [Entry]) -> Bool {
+  every i, entry in entries {
+    every j in 0..i { is_as_urgent(entries[j].outlook, entry.outlook) }
+  }
+}
+
+spec fn has_each_sample_once(plan: Plan, bank: Bank) -> Bool {
+  plan.entries.size + plan.untested.size == bank.samples.size and every sample in bank.samples {
+    (any entry in plan.entries { identical(entry.outlook.sample, sample) })
+      or any each in plan.untested { identical(each, sample) }
+  }
+}
+
 // The harm that calling a sample late has to warn of. One that isn't called late is still at its
 // threshold, with seed for a full stand, when it's sown or else when the next plan starts.
 pub proof fn no_loss_goes_unreported(bank: Bank, calendar: Calendar, entry: Entry) {
