@@ -9,6 +9,11 @@ import ./planting { Planting }
 import ./retest { RetestYears, retests }
 import ./sowing { Germination }
 
+type Row = List<Text>
+
+// What a season's table and a table of second-year plants both say of a planting.
+data PlantingCells { sample: Text, species: Text, plot: Text, cage: Text, flowers: Text }
+
 table describe_cause(cause: Cause) -> Str {
   :germination => "germination"
   :seed_count  => "seed count"
@@ -23,9 +28,9 @@ table describe_obstacle(obstacle: Obstacle) -> Str {
 
 pub fn as_text(plan: Plan, retest_after: RetestYears? = none) -> Text {
   var sections: List<Text> = [summary(plan)]
-  for season, rows in second_year_rows(plan) {
+  for season, plants in second_year_plants(plan) {
     if season < plan.calendar.season_count() { sections.push(season_section(plan, season)) }
-    if not rows.is_empty() { sections.push(second_year_section(season, rows)) }
+    if not plants.is_empty() { sections.push(second_year_section(season, plants)) }
   }
 
   sections.push(late_section(plan))
@@ -46,7 +51,7 @@ fn summary(plan: Plan) -> Text {
 }
 
 fn season_section(plan: Plan, season: Size) -> Text {
-  var rows = List<List<Text>>()
+  var rows = List<Row>()
   for entry in plan.entries {
     if entry.fate is :sown(booking) and booking.season == season {
       rows.push(booking_row(entry, booking, plan.calendar))
@@ -61,72 +66,74 @@ fn season_section(plan: Plan, season: Size) -> Text {
   )
 }
 
-fn booking_row(entry: Entry, booking: Booking, calendar: Calendar) -> List<Text> {
+fn booking_row(entry: Entry, booking: Booking, calendar: Calendar) -> Row {
   sample = entry.outlook.sample
   var notes = List<Text>()
   if entry.is_late(calendar) { notes.push("late") }
   if booking.sowing.is_short { notes.push("short of {sample.stand.plants} plants") }
   if sample.crop.life_cycle is :biennial { notes.push("biennial") }
 
+  cells = PlantingCells(sample, booking.planting, calendar, booking.flowering_season())
   [
-    sample.name,
-    sample.species,
-    booking.planting.spot.plot.name,
-    booking.planting.spot.cage?.name else no_cage,
+    cells.sample,
+    cells.species,
+    cells.plot,
+    cells.cage,
     percent(booking.sowing.germination),
     "{booking.sowing.seeds}",
     "{booking.sowing.expected_plants}",
-    flowering_dates(booking.planting, calendar, booking.flowering_season()),
+    cells.flowers,
     due(entry.outlook, calendar),
     notes.join(", "),
   ]
 }
 
-fn flowering_dates(planting: Planting, calendar: Calendar, season: Size) -> Text {
+// `season` is the one in which the planting flowers.
+fn PlantingCells.new(
+  sample: Sample,
+  planting: Planting,
+  calendar: Calendar,
+  season: Size,
+) -> PlantingCells {
   days = planting.crop.flowering
-  "{calendar.date_in(season, days.first)} to {calendar.date_in(season, days.last)}"
+  PlantingCells {
+    sample: sample.name,
+    species: sample.species,
+    plot: planting.spot.plot.name,
+    cage: planting.spot.cage?.name else no_cage,
+    flowers: "{calendar.date_in(season, days.first)} to {calendar.date_in(season, days.last)}",
+  }
 }
 
-// Returns the rows of the biennials that flower in each season, and in the one after the plan.
-fn second_year_rows(plan: Plan) -> List<List<List<Text>>> {
-  var seasons = List.filled(plan.calendar.season_count() + 1, List<List<Text>>())
+// Returns the biennials that flower in each season, and in the one after the plan.
+fn second_year_plants(plan: Plan) -> List<List<PlantingCells>> {
+  var seasons = List.filled(plan.calendar.season_count() + 1, List<PlantingCells>())
   for each in plan.growing {
-    seasons[0].push(second_year_row(each.sample, each.planting(), plan.calendar, 0))
+    seasons[0].push(PlantingCells(each.sample, each.planting(), plan.calendar, 0))
   }
 
   for entry in plan.entries {
     if entry.fate is :sown(booking) and booking.planting.crop.life_cycle is :biennial {
       season = booking.flowering_season()
-      row = second_year_row(entry.outlook.sample, booking.planting, plan.calendar, season)
-      seasons[season].push(row)
+      cells = PlantingCells(entry.outlook.sample, booking.planting, plan.calendar, season)
+      seasons[season].push(cells)
     }
   }
 
   seasons
 }
 
-fn second_year_row(
-  sample: Sample,
-  planting: Planting,
-  calendar: Calendar,
-  season: Size,
-) -> List<Text> {
-  [
-    sample.name,
-    sample.species,
-    planting.spot.plot.name,
-    planting.spot.cage?.name else no_cage,
-    flowering_dates(planting, calendar, season),
-  ]
-}
-
-fn second_year_section(season: Size, rows: [List<Text>]) -> Text {
+fn second_year_section(season: Size, plants: [PlantingCells]) -> Text {
   section(
     "Second-year plants in season {season + 1}",
     ["Sample", "Species", "Plot", "Cage", "Flowers"],
     [],
-    rows.sorted_by(row => row[0][..]),
+    plants.sorted_by(each => each.sample[..]).map(second_year_row),
   )
+}
+
+fn second_year_row(cells: PlantingCells) -> Row {
+  [cells.sample, cells.species, cells.plot, cells.cage, cells.flowers]
 }
 
 fn late_section(plan: Plan) -> Text {
@@ -174,9 +181,9 @@ fn retest_section(plan: Plan, years: RetestYears) -> Text {
   )
 }
 
-const outlook_header: List<Text> = ["Sample", "Species", "Germ.", "Due", "Limited by"]
+const outlook_header: Row = ["Sample", "Species", "Germ.", "Due", "Limited by"]
 
-fn outlook_row(outlook: Outlook, calendar: Calendar) -> List<Text> {
+fn outlook_row(outlook: Outlook, calendar: Calendar) -> Row {
   [
     outlook.sample.name,
     outlook.sample.species,
@@ -186,12 +193,7 @@ fn outlook_row(outlook: Outlook, calendar: Calendar) -> List<Text> {
   ]
 }
 
-fn section(
-  title: Str,
-  header: List<Text>,
-  alignments: [Align],
-  take rows: List<List<Text>>,
-) -> Text {
+fn section(title: Str, header: Row, alignments: [Align], take rows: List<Row>) -> Text {
   if rows.is_empty() { return "{title}\nNo samples\n" }
   rows.insert(0, header)
   "{title}\n{unicode.format_table(rows, alignments)}"
