@@ -3,7 +3,7 @@ import time { Date }
 import ./bank { Sample }
 import ./calendar { Calendar }
 import ./field { Area, Cage, Coordinate, Plot, Side }
-import ./planting { Crop, Flowering }
+import ./planting { Crop, Flowering, Planting }
 import ./sowing { SeedCount, Stand, Stock }
 import ./viability { GerminationTest }
 
@@ -17,6 +17,9 @@ pub const onion = Crop {
   life_cycle: :annual,
 }
 
+// It needs no distance, even from another bean.
+pub const bean = Crop { ..onion, species: 1, isolation: 0 }
+
 // A biennial that can cross with the onion.
 pub const leek = Crop { ..onion, species: 4, crosses_with: [0], life_cycle: :biennial }
 
@@ -26,6 +29,13 @@ pub fn plot_at(x: Coordinate, length: Side = 10) -> Plot {
 }
 
 pub fn cage_of(area: Area) -> Cage { Cage { name: "cage{area.to_int(:down)}", area } }
+
+// Gives a planting's rank, plot and any cage. A biennial's first year is in brackets.
+pub fn describe(each: Planting) -> Text {
+  cage = if each.spot.cage is some(used) { "+{used.name}" } else { "" }
+  text = "{each.rank}:{each.spot.plot.name}{cage}"
+  if each.is_flowering { text } else { "({text})" }
+}
 
 pub const start = Date { year: 2027, month: 3, day: 1 }
 

@@ -1,5 +1,5 @@
 import ./field { Cage, Plot }
-import ./fixtures { cage_of, leek, onion, plot_at }
+import ./fixtures { bean, cage_of, describe, leek, onion, plot_at }
 import ./planting { Flowering, LifeCycle, Pollinator }
 
 fn planted(ground: Field, requests: [Request], season_count: Size) -> List<List<Planting>> {
@@ -30,20 +30,13 @@ test "a sample that fits no plot doesn't stop others from moving over" {
   expect ranks_by_season(plots, [request, huge, request]) == "[[0, 2], [], []]"
 }
 
-// Plans two seasons, and says what stands in them and in the next. First years are in brackets.
+// Plans two seasons, and says what stands in them and in the next.
 fn standing(plots: [Plot], cages: [Cage], crops: [Crop]) -> List<Text> {
   ground = Field(plots, cages)
   requests = crops.map(crop => Request { ..request, crop })
   schedule(ground, [], requests, 2).map(layout => layout.plantings.map(describe).join(" "))
 }
 
-fn describe(each: Planting) -> Text {
-  cage = if each.spot.cage is some(used) { "+{used.name}" } else { "" }
-  text = "{each.rank}:{each.spot.plot.name}{cage}"
-  if each.is_flowering { text } else { "({text})" }
-}
-
-const bean = Crop { ..onion, species: 1, isolation: 0 }
 const parsley = Crop { ..bean, species: 2, life_cycle: :biennial }
 
 test "a biennial holds its plot for two seasons, even past the plan's last" {

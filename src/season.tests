@@ -1,20 +1,13 @@
 import random
-import ./fixtures { cage_of, onion, plot_at }
+import ./fixtures { bean, cage_of, describe, onion, plot_at }
 import ./planting { Flowering }
 import ./schedule { Request }
-
-const bean = Crop { ..onion, species: 1, isolation: 0 }
 
 // Fills a season with these crops, most urgent first, and says where each one went.
 fn layout(plots: [Plot], cages: [Cage], crops: [Crop]) -> Text {
   ground = Field(plots, cages)
   requests = crops.map(crop => Request { crop, sowable_seasons: 1 })
   schedule.schedule(ground, [], requests, 1)[0].plantings.map(describe).join(" ")
-}
-
-fn describe(each: Planting) -> Text {
-  cage = if each.spot.cage is some(used) { "+{used.name}" } else { "" }
-  "{each.rank}:{each.spot.plot.name}{cage}"
 }
 
 test "rivals are kept apart by distance first, and then by cages" {
