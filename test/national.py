@@ -76,4 +76,4 @@ for species in tables["species"][1::3]:
     species["life_cycle"] = "biennial"
 tables["growing"] = checked_plan(2027).next_growing()
 plan = checked_plan(2028, retest_after=3)  # Every test is older than that.
-assert plan.growing and len(plan.retests) == SAMPLES - len(plan.growing)
+assert plan.growing and len(plan.retests.rows) == SAMPLES - len(plan.growing)

@@ -26,6 +26,7 @@ COLUMNS = dict(
 )
 
 Planting = namedtuple("Planting", "sample plot cage")
+Retests = namedtuple("Retests", "rows oldest_allowed")
 
 
 def run(tables, start, seasons, max_seconds=None, retest_after=None):
@@ -33,6 +34,26 @@ def run(tables, start, seasons, max_seconds=None, retest_after=None):
 
     With `retest_after`, it runs the program again with that option, and adds the retests.
     """
+    save(tables)
+    command = [os.environ["PROGRAM"], "bank", "--start", str(start), "--seasons", str(seasons)]
+    began = time.monotonic()
+    output = subprocess.check_output(command, text=True, timeout=max_seconds)
+    seconds = time.monotonic() - began
+
+    retests = None
+    if retest_after:
+        command += ["--retest-after", str(retest_after)]
+        longer = subprocess.check_output(command, text=True, timeout=max_seconds)
+        above, table = longer.split("\nRetest before season 1\n")
+        assert above == output, "--retest-after changes the plan"  # Rule 9
+        retests = Retests(rows_of(table.splitlines()), anniversary(start, -retest_after).toordinal())
+
+    (summary,), *parts = [part.splitlines() for part in output.split("\n\n")]
+    sections = {title: rows_of(lines) for title, *lines in parts}
+    return Plan(tables, start, seasons, summary, sections, seconds, retests)
+
+
+def save(tables):
     shutil.rmtree("bank", ignore_errors=True)
     os.makedirs("bank")
     for name, rows in tables.items():
@@ -41,21 +62,10 @@ def run(tables, start, seasons, max_seconds=None, retest_after=None):
             writer.writeheader()
             writer.writerows(rows)
 
-    command = [os.environ["PROGRAM"], "bank", "--start", str(start), "--seasons", str(seasons)]
-    began = time.monotonic()
-    output = subprocess.check_output(command, text=True, timeout=max_seconds)
-    seconds = time.monotonic() - began
-    (summary,), *sections = [section.splitlines() for section in output.split("\n\n")]
-    rows = {lines[0]: [re.split("  +", line) for line in lines[2:]] for lines in sections}
-    plan = Plan(tables, start, seasons, summary, rows, seconds)
-    if retest_after:
-        command += ["--retest-after", str(retest_after)]
-        longer = subprocess.check_output(command, text=True, timeout=max_seconds)
-        above, table = longer.split("\nRetest before season 1\n")
-        assert above == output, "--retest-after changes the plan"  # Rule 9
-        plan.retests = [re.split("  +", line) for line in table.splitlines()[1:]]
-        plan.oldest_allowed = anniversary(start, -retest_after).toordinal()
-    return plan
+
+def rows_of(lines):
+    """Returns the cells of a printed table, below its headings."""
+    return [re.split("  +", line) for line in lines[1:]]
 
 
 def anniversary(start, years):
@@ -128,9 +138,8 @@ class Ground:
 
 
 class Plan:
-    def __init__(self, tables, start, seasons, summary, sections, seconds):
-        self.summary, self.sections, self.seconds = summary, sections, seconds
-        self.retests = self.oldest_allowed = None
+    def __init__(self, tables, start, seasons, summary, sections, seconds, retests):
+        self.summary, self.sections, self.seconds, self.retests = summary, sections, seconds, retests
         self.plots = {row["plot"]: row for row in tables["plots"]}
         self.cages = {row["cage"]: row for row in tables["cages"]}
         self.days = [anniversary(start, n).toordinal() for n in range(seasons + 1)]
@@ -263,12 +272,13 @@ class Plan:
 
     def check_retests(self):
         """Rules 2, 8 and 10."""
-        too_old = [sample for sample in self.ranked if sample.tested_on < self.oldest_allowed]
+        rows, oldest_allowed = self.retests
+        too_old = [sample for sample in self.ranked if sample.tested_on < oldest_allowed]
         expected = [[s.sample, s.species, str(date.fromordinal(s.tested_on))] for s in too_old]
-        assert_same([row[:-1] for row in self.retests], expected)
+        assert_same([row[:-1] for row in rows], expected)
 
         sown = {row[0]: int(row[5]) for title in self.titles for row in self.sections[title]}
-        for sample, row in zip(too_old, self.retests):
+        for sample, row in zip(too_old, rows):
             seeds = int(row[-1])
             assert seeds == 0 or 50 <= seeds <= 100, row
             assert seeds == 0 or self.can_spare(sample, seeds, sown), f"takes too much: {row}"

@@ -114,7 +114,7 @@ for seed in range(COUNT):
         sown = plan.sown_in.items()
         waited_and_in_time += sum(n > 0 and each.due > plan.days[n] for each, n in sown)
         caged_and_growing += sum(bool(each.cage) for each in plan.growing)
-        small = [plan.samples[row[0]] for row in plan.retests if 0 < int(row[-1]) < 100]
+        small = [plan.samples[row[0]] for row in plan.retests.rows if 0 < int(row[-1]) < 100]
         sown_with_small_retest += sum(each in plan.sown_in for each in small)
 
 assert not unseen and waited_and_in_time and caged_and_growing and sown_with_small_retest, unseen
