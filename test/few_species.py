@@ -5,61 +5,26 @@ usage: few_species.py [COUNT]
 """
 import random
 import sys
-from datetime import date
 
-import printed_plan
+from large_banks import (
+    draw_cages, draw_flowering, draw_lengths, make_plots, make_sample, make_species, make_test,
+    timed_plan,
+)
 
 COUNT = int(sys.argv[1]) if sys.argv[1:] else 10
 SEASONS = 2
 MAX_SECONDS = 30  # Each takes a few at most, which leaves room for a slow machine.
 
 
-def make_species(name, pollinator, isolation_m, area_m2=10, crosses_with=""):
-    return dict(
-        species=name,
-        crosses_with=crosses_with,
-        pollinator=pollinator,
-        isolation_m=isolation_m,
-        flowers_from=80,
-        flowers_to=110,
-        threshold=85,
-        sigma_years=30,
-        plants=100,
-        survival=80,
-        area_m2=area_m2,
-    )
+def with_backlog(rng, species, plots, cage_count=0):
+    """Returns a bank with far more samples of these species than the plots can take."""
+    samples = [make_sample(n, rng.choice(species)) | draw_flowering(rng, 70, 30) for n in range(30_000)]
+    tests = [make_test(each, rng.randint(70, 95)) for each in samples]
+    cages = draw_cages(rng, cage_count, [16, 40])
+    return dict(species=species, samples=samples, tests=tests, plots=plots, cages=cages)
 
 
-def make_sample(rng, name, species):
-    first = rng.randint(70, 100)
-    row = dict(sample=name, species=species["species"], seeds=5000, reserve=500)
-    return row | dict(flowers_from=first, flowers_to=first + rng.randint(20, 35))
-
-
-def make_test(rng, name):
-    return dict(sample=name, date=date(2024, 6, 1), tested=100, germinated=rng.randint(70, 95))
-
-
-def make_plots(rng, count, columns=50, lengths=(4,)):
-    corners = [dict(x_m=n % columns * 5, y_m=n // columns * (max(lengths) + 1)) for n in range(count)]
-    return [
-        corner | dict(plot=f"p{n}", width_m=4, length_m=rng.choice(lengths))
-        for n, corner in enumerate(corners)
-    ]
-
-
-def make_bank(rng, species, plots, cages):
-    names = [f"s{n}" for n in range(30_000)]
-    return dict(
-        species=species,
-        samples=[make_sample(rng, name, rng.choice(species)) for name in names],
-        tests=[make_test(rng, name) for name in names],
-        plots=plots,
-        cages=[dict(cage=f"c{n}", area_m2=rng.choice([16, 40])) for n in range(cages)],
-    )
-
-
-def draw_bank(rng):
+def with_varied_species(rng):
     species = [
         make_species(
             f"sp{n}",
@@ -70,26 +35,24 @@ def draw_bank(rng):
         )
         for n in range(rng.choice([1, 2, 3, 10]))
     ]
-    plots = make_plots(rng, 2000, rng.choice([8, 50, 250]), rng.choice([[5], [3, 5, 10]]))
+    columns = rng.choice([8, 50, 250])
+    plots = make_plots(draw_lengths(rng, 2000, rng.choice([[5], [3, 5, 10]])), columns)
     if rng.random() < 0.5:
         rng.shuffle(plots)
-    return make_bank(rng, species, plots, rng.choice([0, 60, 600]))
+    return with_backlog(rng, species, plots, rng.choice([0, 60, 600]))
 
 
 def banks(rng):
-    yield "rye", make_bank(rng, [make_species("rye", "wind", 5)], make_plots(rng, 2000), 0)
+    rye = make_species("rye")
     cereals = [make_species(name, "insects", 0) for name in ["wheat", "barley", "oats"]]
-    yield "cereals", make_bank(rng, cereals, make_plots(rng, 5000), 60)
-    roots = [make_species(name, "wind", 5) for name in ["rye", "beet", "chard"]]
-    roots[1:] = [species | dict(life_cycle="biennial", crosses_with="beet") for species in roots[1:]]
-    yield "beets", make_bank(rng, roots, make_plots(rng, 2000), 0)
+    beets = [make_species(name, crosses_with="beet", life_cycle="biennial") for name in ["beet", "chard"]]
+    yield "rye", with_backlog(rng, [rye], make_plots(draw_lengths(rng, 2000, [4])))
+    yield "cereals", with_backlog(rng, cereals, make_plots(draw_lengths(rng, 5000, [4])), 60)
+    yield "beets", with_backlog(rng, [rye] + beets, make_plots(draw_lengths(rng, 2000, [4])))
     for seed in range(COUNT):
-        yield f"seed {seed}", draw_bank(random.Random(seed))
+        yield f"seed {seed}", with_varied_species(random.Random(seed))
 
 
 for name, tables in banks(random.Random(1)):
-    print(f"{name}: ", end="", flush=True)
-    plan = printed_plan.run(tables, date(2027, 3, 15), SEASONS, MAX_SECONDS)
-    print(f"{plan.seconds:.1f} s for {plan.summary}")
+    plan = timed_plan(name, tables, SEASONS, MAX_SECONDS)
     assert all(plan.seasons), "a season is empty"
-    plan.check_lists()

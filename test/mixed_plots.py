@@ -9,79 +9,50 @@ usage: mixed_plots.py [COUNT]
 import hashlib
 import random
 import sys
-from datetime import date
 
-import printed_plan
-
-COUNT = int(sys.argv[1]) if sys.argv[1:] else 6
-MAX_SECONDS = 60  # Each takes under ten, which leaves room for a slow machine.
-NAMES = [f"s{n}" for n in range(10_000)]
-TESTS = [dict(sample=name, date=date(2024, 6, 1), tested=100, germinated=80) for name in NAMES]
-
-RYE = dict(
-    species="Rye",
-    crosses_with="",
-    pollinator="wind",
-    isolation_m=5,
-    flowers_from=80,
-    flowers_to=110,
-    threshold=85,
-    sigma_years=30,
-    plants=100,
-    survival=80,
-    area_m2=10,
-    life_cycle="annual",
+from large_banks import (
+    draw_cages, draw_flowering, draw_lengths, make_plots, make_sample, make_species, make_test,
+    timed_plan,
 )
 
+COUNT = int(sys.argv[1]) if sys.argv[1:] else 6
+SEASONS = 5
+MAX_SECONDS = 60  # Each takes under ten, which leaves room for a slow machine.
+SAMPLES, PLOTS = 10_000, 5000
+LENGTHS = [3, 5, 10]
 
-def make_sample(name, species):
-    return dict(sample=name, species=species["species"], seeds=5000, reserve=500)
+
+def all_overdue(species, samples, plots, cages):
+    tests = [make_test(each, 80) for each in samples]
+    return dict(species=species, samples=samples, tests=tests, plots=plots, cages=cages)
 
 
-def make_plots(lengths, columns=50):
-    return [
-        dict(plot=f"p{n}", x_m=5 * (n % columns), y_m=11 * (n // columns), width_m=4, length_m=length)
-        for n, length in enumerate(lengths)
-    ]
+def with_only_rye():
+    rye = make_species("Rye", life_cycle="annual")
+    samples = [make_sample(n, rye) for n in range(SAMPLES)]
+    plots = make_plots([LENGTHS[n * n % 101 % 3] for n in range(PLOTS)])
+    return all_overdue([rye], samples, plots, cages=[])
 
 
 # No two samples need flower on the same days, so one's search for a plot may not do for another.
-def draw_bank(rng):
+def with_varied_flowering(rng):
     species = [
-        RYE | dict(species=f"sp{n}", pollinator=rng.choice(["insects", "wind"]), crosses_with="sp0")
+        make_species(f"sp{n}", rng.choice(["insects", "wind"]), crosses_with="sp0", life_cycle="annual")
         for n in range(rng.choice([1, 2]))
     ]
     for each in species:
         each["isolation_m"] = rng.choice([2, 5, 7])
-    samples = [make_sample(name, rng.choice(species)) for name in NAMES]
+    samples = [make_sample(n, rng.choice(species)) for n in range(SAMPLES)]
     spread = rng.choice([0, 30, 120])
-    for each in samples:
-        first = 40 + rng.randint(0, spread)
-        each.update(flowers_from=first, flowers_to=first + rng.randint(20, 35))
-    plots = make_plots([rng.choice([3, 5, 10]) for _ in range(5000)], rng.choice([8, 50, 250]))
-    cages = [dict(cage=f"c{n}", area_m2=rng.choice([12, 16, 40])) for n in range(rng.choice([0, 300]))]
-    return dict(species=species, samples=samples, plots=plots, cages=cages)
+    samples = [each | draw_flowering(rng, 40, spread) for each in samples]
+    plots = make_plots(draw_lengths(rng, PLOTS, LENGTHS), rng.choice([8, 50, 250]))
+    return all_overdue(species, samples, plots, draw_cages(rng, rng.choice([0, 300]), [12, 16, 40]))
 
 
-def timed_plan(name, seasons, **tables):
-    print(f"{name}: ", end="", flush=True)
-    plan = printed_plan.run(tables | dict(tests=TESTS), date(2027, 3, 15), seasons, MAX_SECONDS)
-    print(f"{plan.seconds:.1f} s for {plan.summary}")
-    plan.check_lists()
-    return plan
-
-
-rye = timed_plan(
-    "rye",
-    seasons=5,
-    species=[RYE],
-    samples=[make_sample(name, RYE) for name in NAMES],
-    plots=make_plots([3, 5, 10][n * n % 101 % 3] for n in range(5000)),
-    cages=[],
-)
+plan = timed_plan("rye", with_only_rye(), SEASONS, MAX_SECONDS)
 
 # This is the plan that a search of every plot for every move gives.
-assert hashlib.sha256(repr(rye.sections).encode()).hexdigest()[:16] == "029d503372f332d6"
+assert hashlib.sha256(repr(plan.sections).encode()).hexdigest()[:16] == "029d503372f332d6"
 
 for seed in range(COUNT):
-    timed_plan(f"seed {seed}", seasons=5, **draw_bank(random.Random(seed)))
+    timed_plan(f"seed {seed}", with_varied_flowering(random.Random(seed)), SEASONS, MAX_SECONDS)
