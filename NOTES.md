@@ -30,17 +30,12 @@ None.
 - A test in which every seed germinated counts as if half a seed had failed. A sample whose latest
   combined test had no germination is taken to be dead.
 - Estimates are rounded to the nearest 0.01% before they're used, and are printed rounded down.
-- "Germ." is the estimate for that season's first day in a season's table, and for the plan's first
-  day elsewhere.
 - If the day `--retest-after` years before `--start` would be 29 February in a year that has none, it's
   the 28th. If it's before the year 0, no test is too old.
 
 ### Planning
-- An annual is sown, flowers and is harvested in one season. Crops that stay in the ground for more
-  than two, and second sowings in one year, aren't planned.
 - Every overdue sample counts as due on the plan's first day, so the weakest of them goes first. It
   keeps its place even when that makes the next one late too.
-- A short planting is given as much ground as a full one, even if it's expected to give one plant.
 - Distance is measured between plots' nearest edges, and exactly the isolation distance is enough.
 - Crossing isn't passed along: if A crosses with B and B with C, A needn't cross with C.
 - Of plots or cages that are the same size, the first listed is preferred.
@@ -48,16 +43,13 @@ None.
   moves there, unless the first had no free plot that was large enough for it.
 - "More urgent samples take the room" is about the seasons that a sample's seed lasts for, so a later
   season may have room. It's also the reason that's given when no cage fits.
-- A sample in growing.csv counts in the first line's total. If it's wind-pollinated it may be in a
-  cage, which it holds but isn't kept apart by.
+- A wind-pollinated sample in growing.csv may be in a cage, which it holds but isn't kept apart by.
 - If any species is biennial, even one with no samples, the season after the plan counts toward the
   limit of the year 9999.
 
 ### Mistakes in the tables
-- The first mistake stops the run. An unknown or repeated name is one, in growing.csv too, and so is an
-  annual there.
-- Names also match whatever their invisible characters, and the kind and number of spaces between
-  their words. Letters of different alphabets make different names, however alike they look.
+- The first mistake stops the run. An unknown or repeated name is one. In growing.csv, so is an annual,
+  a plot or cage that doesn't fit, or a row that isn't kept apart from another.
 - A control character counts as invisible in a heading, but not in a name.
 - A cage can't be named `-`, since the plan prints that for a planting in the open.
 - A growing.csv that's there but can't be read, even a link to nothing, is an unreadable file.

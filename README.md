@@ -1,24 +1,79 @@
 # regrow
 
-Plans which of a seed bank's aging samples to regrow in each of the coming seasons. It estimates when
-each will fall below its threshold, and gives the most urgent a plot, a cage if it needs one, and a
-number of seeds to sow. It also lists the samples that will be reached too late, and why.
+Seeds in a bank slowly die, so each sample must occasionally be sown to make fresh ones. regrow is a
+command that plans that work for the bank's curator. It estimates when each sample will fall below
+its germination threshold, or have too little spare seed to regrow. It then gives the most urgent a
+season, a plot, a cage if one is needed, and a number of seeds to sow, and keeps apart any that could
+cross. It also lists the samples that will be reached too late, and says why.
 
-    stet build
-    tmp/main example --start 2027-03-15 --seasons 2
+The rules on isolation, reserves and fair waiting are [proved](#whats-proved) for every plan. Reading
+the tables, estimating germination and printing the plan are [only tested](#whats-only-tested). Read
+the [limits](#limits) before you rely on a plan.
 
-That prints [this plan](test/example.txt). A season is a year, the first begins on `--start`, and
-there are five unless you say otherwise. The exit code is 0 for a plan, even one with late samples,
-1 for a mistake in a table, 2 for a wrong option or an unreadable file, and 3 if output was lost.
+## Making a plan
+Run `stet build` in this folder, which writes the program to tmp/main. Then give it a folder of
+tables, such as [example/](example), and the first day of the first season:
+
+```console
+$ tmp/main example --start 2027-03-15 --seasons 2
+10 samples: 3 sown in time, 5 too late, 1 not due, 1 untested
+
+Season 1, from 2027-03-15
+Sample  Species  Plot     Cage    Germ.  Seeds  Plants  Flowers                   Due         Notes
+ON-2    Onion    Bed-1    -       61.3%    120      58  2027-06-17 to 2027-07-17  already     late, short of 100 plants
+MZ-4    Maize    Field-1  -       85.2%    196     150  2027-07-02 to 2027-07-22  2027-05-19
+ON-1    Onion    Bed-2    Cage-1  85.9%    146     100  2027-06-17 to 2027-07-17  2027-07-20
+MZ-3    Maize    Field-2  -       86.2%    194     150  2027-06-07 to 2027-06-27  2028-04-19
+
+Season 2, from 2028-03-15
+Sample  Species  Plot     Cage  Germ.  Seeds  Plants  Flowers                   Due         Notes
+SH-1    Shallot  Bed-1    -     83.0%    121      80  2028-06-22 to 2028-07-22  2027-07-31  late
+MZ-2    Maize    Field-1  -     84.2%    198     150  2028-07-02 to 2028-07-22  2027-08-04  late
+
+Reached too late
+Sample  Species  Germ.  Due         Limited by   Outcome
+ON-2    Onion    61.3%  already     germination  sown in season 1
+BN-2    Bean     84.6%  already     germination  not sown: no seed above the reserve
+SH-1    Shallot  86.0%  2027-07-31  germination  sown in season 2
+MZ-2    Maize    85.4%  2027-08-04  germination  sown in season 2
+MZ-1    Maize    86.3%  2028-05-09  germination  not sown: more urgent samples take the room
+
+Not due in these seasons
+Sample  Species  Germ.  Due         Limited by
+BN-1    Bean     95.7%  2044-06-13  germination
+
+Untested, and so not planned
+Sample  Species
+BN-3    Bean
+```
+
+A season is a year, and there are five unless you say otherwise. The exit code is 0 for a plan, even
+one with late samples, 1 for a mistake in a table, 2 for a wrong option or an unreadable file, and 3
+if output was lost.
+
+## Reading a plan
+The first line counts the samples. Each season's table then says what to sow, most urgent first.
+- **Plot** and **Cage** say where the sample goes. A `-` means that it grows in the open.
+- **Germ.** is its estimated germination on that season's first day. In the lists below the seasons,
+  it's the estimate for the plan's first day.
+- **Seeds** is how many to sow, and **Plants** is how many plants those are expected to give.
+- **Flowers** gives its first and last days in flower.
+- **Due** is the first day on which it's below its threshold, or has too little spare seed for the
+  plants that it needs. Spare seed is whatever it has above its reserve.
+- **Notes** says `late` if it isn't sown before that day, and `short` if its spare seed gives too few
+  plants.
+
+In the plan above, ON-1 has a cage because it flowers 2 m from another onion. MZ-3 can grow near MZ-4
+because it finishes flowering first. ON-2 is short, since only 120 of its seeds are spare.
+
+"Reached too late" lists every late sample, whether it's sown or not. **Limited by** says whether its
+germination or its seed count runs out first, and **Outcome** says what becomes of it. The last two
+lists have the samples that can wait until after the plan, and those that have never been tested.
 
 ## What you supply
-A folder with five CSV files in UTF-8, like [example/](example). It may also hold a
-growing.csv. Each needs all of the columns below, except `life_cycle`, and any others are ignored.
-Only the cells marked * may be blank.
-
-A heading matches its column whatever its case, invisible characters, spaces, underscores and hyphens
-(`-`), so `Life cycle` and `lifecycle` both match `life_cycle`. Other marks count, so `Germinated %` is
-ignored. Two headings that match one column are a mistake.
+The folder holds five CSV files in UTF-8, and a sixth, growing.csv, if biennials are in the ground.
+Each needs all of the columns below, except `life_cycle`, and any others are ignored. Only the cells
+marked * may be blank.
 
 | File | Column | Meaning |
 |-|-|-|
@@ -41,57 +96,72 @@ ignored. Two headings that match one column are a mistake.
 | cages.csv | cage, area_m2 | An insect cage, and the ground that it covers |
 | growing.csv | sample, plot, cage* | A biennial that was sown in the season before the plan. A blank or `-` means no cage |
 
-Names match whatever their case, but **Turkish `ı` and `İ` don't match across case,** so `Mısır` and
-`MISIR` are two species. **Different hyphens make different names** too, so `ON-1` is another sample if
-a word processor has changed its hyphen.
+Names match whatever their case, their invisible characters, and the kind and number of spaces between
+their words. A heading matches its column whatever its case, invisible characters, spaces, underscores
+and hyphens (`-`), so `Life cycle` and `lifecycle` both match `life_cycle`. Other marks count, so
+`Germinated %` is ignored. Two headings that match one column are a mistake.
 
-A table can't be a link to a file outside its folder. That's an unreadable file, so copy it in.
-
-**These slips aren't noticed,** and the tables are planned as they stand:
-- A missing row, or a file that's cut off inside its last number, so that 86 becomes 8.
-- Rows that are hidden by ditto marks. A cell that's just `"` starts a quotation, which takes in every
-  row down to the next such mark.
-- A mistyped year, such as 1020 for 2020, unless it puts the test after `--start`.
-- A misnamed growing.csv, such as `Growing.csv` where case matters. Its plants may then be sown over.
-
-## From one year to the next
-**Only season 1 is firm.** Each plan ranks the samples afresh, so next year's may change the later
-seasons even if nothing new is learned.
-
-**Plan at least two seasons when there are biennials.** One that's sown in the plan's last season
-leaves no room for a sample that the plan couldn't sow, even a more urgent one. So in a plan of one
-season, it may take the plot that such a sample needs the year after.
-
+## Biennials, from one year to the next
 A biennial's row is in the table of the season that sows it, with the cage and dates of its flowering
-a year later. It's listed again under the season in which it flowers. So those that you sow in season
-1 are in this table:
+a year later. It's listed again under the season in which it flowers. The two onions in
+[example-biennials/](example-biennials) show this:
 
-    Second-year plants in season 2
-    Sample  Species  Plot  Cage  Flowers
-    A       Onion    P2    C1    2028-06-17 to 2028-07-17
-    B       Onion    P1    -     2028-06-17 to 2028-07-17
+```console
+$ tmp/main example-biennials --start 2027-03-15 --seasons 2
+2 samples: 2 sown in time, 0 too late, 0 not due, 0 untested
 
-Its Sample, Plot and Cage columns are next year's growing.csv:
+Season 1, from 2027-03-15
+Sample  Species  Plot  Cage  Germ.  Seeds  Plants  Flowers                   Due         Notes
+B       Onion    P1    -     85.2%    147     100  2028-06-17 to 2028-07-17  2027-04-11  biennial
+A       Onion    P2    C1    86.3%    145     100  2028-06-17 to 2028-07-17  2027-09-09  biennial
 
-    sample,plot,cage
-    A,P2,C1
-    B,P1,-
+Season 2, from 2028-03-15
+No samples
 
+Second-year plants in season 2
+Sample  Species  Plot  Cage  Flowers
+A       Onion    P2    C1    2028-06-17 to 2028-07-17
+B       Onion    P1    -     2028-06-17 to 2028-07-17
+
+Reached too late
+No samples
+```
+
+The Sample, Plot and Cage columns of "Second-year plants in season 2" are next year's growing.csv.
 Correct it if you sowed anything differently, keep those samples in samples.csv until they're
-harvested, and plan again with `--start` a year later. They're then the second-year plants in season 1.
-**Replace growing.csv every year,** or remove it if the plan has no such table. It has no dates, so
-an old one can't be noticed.
+harvested, and plan again with `--start` a year later. They're then the second-year plants in season 1:
+
+```console
+$ mkdir -p tmp/next-year
+$ cp example-biennials/*.csv tmp/next-year
+$ printf 'sample,plot,cage\nA,P2,C1\nB,P1,-\n' > tmp/next-year/growing.csv
+$ tmp/main tmp/next-year --start 2028-03-15 --seasons 2 | head -n 9
+2 samples: 0 sown in time, 0 too late, 0 not due, 0 untested, 2 growing
+
+Season 1, from 2028-03-15
+No samples
+
+Second-year plants in season 1
+Sample  Species  Plot  Cage  Flowers
+A       Onion    P2    C1    2028-06-17 to 2028-07-17
+B       Onion    P1    -     2028-06-17 to 2028-07-17
+```
+
+**Replace growing.csv every year,** or remove it if the plan has no such table.
 
 ## Retesting old samples
 Add `--retest-after YEARS`, with a whole number from 1 to 100, and the same plan ends with one more
-table, for the lab. With `--retest-after 2`, the example above ends with:
+table, for the lab:
 
-    Retest before season 1
-    Sample  Species  Last test   Seeds
-    ON-2    Onion    2024-11-05      0
-    BN-2    Bean     2023-05-02      0
-    ON-1    Onion    2025-02-10    100
-    BN-1    Bean     2023-05-02    100
+```console
+$ tmp/main example --start 2027-03-15 --seasons 2 --retest-after 2 | tail -n 6
+Retest before season 1
+Sample  Species  Last test   Seeds
+ON-2    Onion    2024-11-05      0
+BN-2    Bean     2023-05-02      0
+ON-1    Onion    2025-02-10    100
+BN-1    Bean     2023-05-02    100
+```
 
 It lists each sample whose latest test is dated before the same day that many years before `--start`,
 with the most urgent first. Samples that are untested or already growing aren't listed.
@@ -116,27 +186,23 @@ the seeds that were used off samples.csv, and plan again.
   at its species' rate, or faster if its own tests say so. It's due on the first day that it's below
   its threshold, or that its spare seed is too little for the plants that it needs.
 - **Trend.** A sample's own rate is taken from its best result onward, and the earliest of equally
-  good results counts as the best. **So a long steady record can hide a recent fall.** With 98% in
-  1990, 98% in 2020 and 90% in 2026, the fall is spread over 36 years, and not 6. **A fall between
-  tests that are close in time only counts in part,** since the rate is pulled toward the species'. So a
-  sample that went from 99% to 90% in a year may fall below its threshold well before its due date.
+  good results counts as the best. That rate is then pulled toward the species'.
 - **Order.** The sample that's due first is the most urgent, and goes in the first season that has a
-  spot for it. One that can wait for the season after the plan isn't due, and isn't sown even if there
-  are spare plots. Planning more seasons, with `--seasons`, brings such samples in.
-- **Biennials.** A biennial holds one plot in the season that sows it and in the next, which may be the
-  one after the plan. It only flowers in the second, and only then needs its distance or a cage. It
-  waits rather than take what a more urgent sample gets in either season. One that's already growing
-  stays just where it is, and is more urgent than every other sample.
+  spot for it. One that can wait for the season after the plan isn't due, and isn't sown.
+- **Biennials.** An annual is sown, flowers and is harvested in one season. A biennial holds one plot
+  in the season that sows it and in the next, which may be the one after the plan. It only flowers in
+  the second, and only then needs its distance or a cage. It waits rather than take what a more urgent
+  sample gets in either season. One that's already growing stays just where it is, and is more urgent
+  than every other sample.
 - **Spot.** A plot or a cage holds one sample in a season. A sample gets the smallest safe plot, and a
   cage only if no plot is safe in the open. Failing that, one annual may be moved to make room for
-  another, but not one that's more urgent than a sample which the season has already turned away. So
-  a cleverer layout may hold more.
+  another, but not one that's more urgent than a sample which the season has already turned away.
 - **Cage.** A cage only stands on a plot whose area is at least its own, whatever their shapes, so one
   that fits no plot is never used. A caged planting, even one that's moved, gets the smallest free
   cage that covers it, and the smallest safe plot that holds that cage.
-- **Seeds.** The plants that are needed, divided by that season's germination and by survival. That's
-  enough on average, with no margin. If it would take some of the reserve, only the spare seed is
-  sown, and the planting is marked short.
+- **Seeds.** A sowing is the plants that are needed, divided by that season's germination and by
+  survival. If that would take some of the reserve, only the spare seed is sown, and the planting is
+  marked short.
 
 ## What's proved
 These rules hold for every plan, but they don't say that a run finishes. They take three things on
@@ -186,6 +252,7 @@ Two more rules are proved only if a sample's estimate never rises with time, whi
   on the day that it's sown. If it isn't sown, that's the first day of the season after the plan.
 
 ## What's only tested
+These parts have tests, but no proof:
 - The germination estimate that's made from the combined tests, which uses floats, and that it never
   rises. It hasn't been compared with a real bank's data.
 - That the order of the rows in tests.csv makes no difference to the rest of the plan.
@@ -203,13 +270,59 @@ test/small_banks.py runs the built program on 1,000 small banks, and test/nation
 those growing. Both scripts check the printed plan against rules 1 to 6 in NOTES.md, and its figures,
 dates and lists against a second version of the aging model, in test/model.py. Each small bank's plans,
 and the large one's last, are made again with `--retest-after`, and checked against rules 8 to 10 too.
+test/readme.py runs the commands on this page, and checks that they print what's shown.
 
 Arithmetic and indexes that the compiler can't prove safe are checked at run time. So are an
 estimate's range, the flowering dates and a retest's count of seeds. A failure there stops the run
 before any plan is printed.
 
-The bank with 100,000 samples takes about a second. One with 500,000 samples and 2,000 plots takes
-about 10 seconds and 750 MB. Banks with few species are the hardest to fit in, above all on plots of
-mixed sizes. test/few_species.py times 13 of them, and test/mixed_plots.py 7 more. With up to 30,000
-samples and 5,000 plots, most take under 10 seconds, and the slowest that were found took 20. Twice as
-many plots can take five times as long.
+## Limits
+### The estimate
+- **A long steady record can hide a recent fall.** With 98% in 1990, 98% in 2020 and 90% in 2026, the
+  fall is spread over 36 years, and not 6.
+- **A fall between tests that are close in time only counts in part.** A sample that went from 99% to
+  90% in a year may fall below its threshold well before its due date.
+- **The latest combined test counts in full, however few seeds it had.** If none of five seeds
+  germinated, the sample is taken to be dead, whatever its older tests said.
+- **Seed counts have no margin.** They give the needed plants on average, so about half of the
+  plantings will come up a few short. To add a margin, give a lower `survival`.
+
+### The plan
+- **Only season 1 is firm.** Each plan ranks the samples afresh, so next year's may change the later
+  seasons even if nothing new is learned. A sample that was in time may then be late.
+- **It doesn't look past its last season.** A plot stays empty rather than go to a sample that isn't
+  due, even if that one will then be late in a later plan. Planning more seasons brings such samples in.
+- **Plan at least two seasons when there are biennials.** One that's sown in the plan's last season
+  leaves no room for a sample that the plan couldn't sow, even a more urgent one. So in a plan of one
+  season, it may take the plot that such a sample needs the year after.
+- **A cleverer layout may hold more,** so a sample can be late though there was a way to fit it in.
+  Biennials are never moved, and nothing is moved for one, so one can be late where an annual wouldn't.
+- **A hopeless planting can make a sound one late.** A short planting is given as much ground as a full
+  one, even if it's expected to give one plant.
+- Crops that stay in the ground for more than two seasons, and second sowings in one year, aren't
+  planned.
+
+### The tables
+These slips aren't noticed, and the tables are planned as they stand:
+- A row may be missing, or a file may be cut off inside its last number, so that 86 becomes 8.
+- Ditto marks can hide rows. A cell that's just `"` starts a quotation, which takes in every row down
+  to the next such mark.
+- A year may be mistyped, such as 1020 for 2020, which can hide a fall. That's only refused if it puts
+  the test after `--start`.
+- A misnamed growing.csv, such as `Growing.csv` where case matters, is ignored, and its plants may be
+  sown over. Last year's growing.csv is taken for this year's, since it has no dates.
+- Names that look alike may not match. Turkish `ı` and `İ` don't match across case, so `Mısır` and
+  `MISIR` are two species. Different hyphens make different names, so `ON-1` is another sample if a
+  word processor has changed its hyphen. So do letters of different alphabets. Whatever is listed under
+  both spellings counts as two things, so a cage may be booked twice, a sample sown twice into its
+  reserve, or a species not kept apart from itself.
+
+A table can't be a link to a file outside its folder. That's an unreadable file, so copy it in, and
+ignore the message's advice about package.stet.
+
+### Size and speed
+A bank with 100,000 samples takes about a second. One with 500,000 samples and 2,000 plots takes about
+10 seconds and 750 MB, and up to a minute over 50 seasons. Banks with few species are the hardest to
+fit in, above all on plots of mixed sizes. test/few_species.py times 13 of them, and
+test/mixed_plots.py 7 more. With up to 30,000 samples and 5,000 plots, most take under 10 seconds, and
+the slowest that were found took 20. Twice as many plots can take five times as long.

@@ -1,0 +1,2 @@
+cage,area_m2
+C1,16
