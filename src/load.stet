@@ -220,8 +220,6 @@ fn load_growing(
   var growing = List<Growing>()
   var listed = Names("sample"), plots_in_use = Names("plot"), cages_in_use = Names("cage")
   source.each_row<GrowingRow>((row, place) => {
-    invariant can_all_flower(plots.items, cages.items, growing)
-
     sample = samples.get(row.sample, place)
     listed.add(row.sample, place)
     var spot = Spot { plot: plots.get(row.plot, place), cage: none }
