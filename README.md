@@ -322,7 +322,7 @@ ignore the message's advice about package.stet.
 
 ### Size and speed
 A bank with 100,000 samples takes about a second. One with 500,000 samples and 2,000 plots takes about
-10 seconds and 750 MB, and up to a minute over 50 seasons. Banks with few species are the hardest to
-fit in, above all on plots of mixed sizes. test/few_species.py times 13 of them, and
+10 seconds and 750 MB, or three minutes and 2 GB over 50 seasons. Banks with few species are the
+hardest to fit in, above all on plots of mixed sizes. test/few_species.py times 13 of them, and
 test/mixed_plots.py 7 more. With up to 30,000 samples and 5,000 plots, most take under 10 seconds, and
 the slowest that were found took 20. Twice as many plots can take five times as long.
